@@ -1,0 +1,105 @@
+// Makes a kingdom from a seed.
+import graph
+import random { Rng }
+import ./kingdom { Kingdom, Land, Leagues, Point, Road, RoadKind, Town, TownId, town_count }
+
+// Towns lie near the points of a staggered grid, so that no two roads cross and no names overlap.
+const towns_in_row = [5, 4, 5, 4]
+const grid_columns = 5.0
+const grid_rows = 4.0
+
+// The market roads are a tree that joins every town, and this many more, which make loops.
+const market_loops = 2
+const lane_count = 12
+
+// The least and the most that each of a town's barns holds after an ordinary harvest.
+const barn_sizes = [(22, 38), (16, 28), (10, 20)]
+
+// How much of its harvest a town needs for the winter.
+const least_need_percent = 45
+const most_need_percent = 65
+
+const name_starts = [
+  "Ash", "Bar", "Cold", "Dun", "Elm", "Fen", "Glas", "Hay", "Ick", "Kel", "Lud", "Mal", "Nor",
+  "Oak", "Pen", "Rye", "Sal", "Thax", "Up", "Wen", "Yar",
+]
+
+const name_ends = ["by", "ton", "ford", "wick", "ham", "ley", "well", "mere", "stow", "cote", "den"]
+
+// A place on the grid. Columns count in halves, since every other row is shifted by half a column.
+data Plot { half_column: Int, row: Int }
+
+pub fn kingdom_from(seed: Int) -> Kingdom {
+  var rng = random.new(seed), towns = List<Town>(), harvest = List<Size>()
+  plots = grid()
+  names = town_names(edit rng)
+  for id, plot in plots {
+    land = rng.choice(Land.all) else panic("there are kinds of land")
+    barns = barn_sizes.map(((least, most)) => rng.between(least, most) * land.harvest_percent / 100)
+    winter_need = barns.sum() * rng.between(least_need_percent, most_need_percent) / 100
+    towns.push(Town { name: names[id], at: place_near(plot, edit rng), land, winter_need })
+    for sacks in barns { harvest.push(sacks) }
+  }
+
+  roads = lay_roads(plots, towns, edit rng)
+  Kingdom { towns, roads, capital: rng.below(town_count), harvest }
+}
+
+fn grid() -> List<Plot> {
+  var plots = List<Plot>()
+  for row, count in towns_in_row {
+    for column in 0..count { plots.push(Plot { half_column: 2 * column + row % 2, row }) }
+  }
+
+  plots
+}
+
+// No two names begin with the same letter, so they're easy to tell apart.
+fn town_names(edit rng: Rng) -> List<Text> {
+  starts = rng.sample(name_starts, town_count)
+  starts.map(start => "{start}{name_ends[rng.below(name_ends.size)]}")
+}
+
+fn place_near(plot: Plot, edit rng: Rng) -> Point {
+  Point {
+    x: (F64(plot.half_column + 1) / 2.0 + (rng.float() - 0.5) * 0.2) / grid_columns,
+    y: (F64(plot.row) + 0.5 + (rng.float() - 0.5) * 0.36) / grid_rows,
+  }
+}
+
+fn are_adjacent(a: Plot, b: Plot) -> Bool {
+  ((a.row - b.row).abs(), (a.half_column - b.half_column).abs()) is (0, 2) | (1, 1)
+}
+
+// Roads are slow where they climb into the hills, or run through woods from end to end.
+table leagues_between(a: Land, b: Land) -> Leagues {
+  :hills | _      => 3
+  _      | :hills => 3
+  :woods | :woods => 3
+  _      | _      => 2
+}
+
+fn lay_roads(plots: [Plot], towns: [Town], edit rng: Rng) -> List<Road> {
+  var pairs = List<(TownId, TownId)>()
+  for a in 0..town_count {
+    for b in a + 1..town_count {
+      if are_adjacent(plots[a], plots[b]) { pairs.push((a, b)) }
+    }
+  }
+
+  rng.shuffle(edit pairs)
+  var joined = graph.UnionFind.new(), roads = List<Road>(), spare_count = 0
+  for (a, b) in pairs {
+    is_spare = joined.find(a) == joined.find(b)
+    _ = joined.union(a, b)
+    if is_spare { spare_count += 1 }
+    if is_spare and spare_count > market_loops + lane_count { continue }
+
+    kind: RoadKind = if is_spare and spare_count > market_loops { :lane } else { :market }
+    leagues = leagues_between(towns[a].land, towns[b].land)
+    roads.push(Road { from: a, to: b, leagues, kind })
+    roads.push(Road { from: b, to: a, leagues, kind })
+  }
+
+  roads
+}
