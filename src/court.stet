@@ -1,0 +1,122 @@
+// Where the court is, and the marks that it follows. What it eats is in purveyance.stet.
+import ./calendar { Time }
+import ./kingdom { BarnId, Kingdom, Road, TownId, town_of }
+
+// However full the barn, the Queen won't stay longer than this.
+pub const most_nights = 4
+
+pub type Nights = Int where 1 <= it <= most_nights
+
+// A chalked door, with a tally of the nights that the court is to stay.
+pub data Mark { barn: BarnId, nights: Nights }
+
+pub data March { road: Road, watches_done: Size }
+
+pub type Court {
+  // Every mark of the tour, in the order that they were chalked.
+  pub readonly marks: List<Mark> = [],
+  // How many of them the court has arrived at.
+  pub readonly reached: Size = 0,
+  pub readonly nights_left: Size = 0,
+  // The town that it's in, or that it last passed through.
+  pub readonly town: TownId,
+  pub readonly march: March? = none,
+}
+  claim @reached <= @marks.size
+
+  // A mark is never changed, dropped or moved in the queue.
+  claim every method {
+    @marks.size >= (old @marks).size and @marks[..(old @marks).size] == old @marks
+  }
+
+  // The court never skips a mark, or goes back to one.
+  claim every method { old @reached <= @reached <= old @reached + 1 }
+
+pub fn Court.new(town: TownId) -> Court { Court { town } }
+
+// A baggage train is slower than a rider, most of all in a lane.
+pub fn march_time(road: Road) -> Size {
+  road.leagues + if road.kind is :market { 1 } else { 2 }
+}
+
+pub fn Court.add_mark(edit self, mark: Mark) {
+  claim identical(self, Court { ..old self, marks: old @marks + [mark] })
+
+  @marks.push(mark)
+}
+
+// Whether a door has a mark that the court has yet to reach.
+pub fn Court.is_chalked(self, barn: BarnId) -> Bool {
+  @marks[@reached..].any(mark => mark.barn == barn)
+}
+
+// Passes one watch. Returns the mark that the court arrived at, if it did.
+pub fn Court.advance(edit self, realm: Kingdom) -> Mark? {
+  claim @marks == old @marks
+
+  // It arrives only at the oldest mark that's left, in that mark's town, and after its last stay.
+  claim if result is some(mark) {
+    old @reached < @marks.size
+      and mark == @marks[old @reached]
+      and @reached == old @reached + 1
+      and @town == town_of(mark.barn)
+      and old @nights_left == 0
+      and @nights_left == mark.nights
+  } else {
+    @reached == old @reached and @nights_left == old @nights_left
+  }
+
+  if @nights_left > 0 { return none }
+  mark = try @marks.get(@reached)
+  if @town != town_of(mark.barn) { @march_toward(realm, town_of(mark.barn)) }
+  if @town != town_of(mark.barn) { return none }
+  @reached += 1
+  @nights_left = mark.nights
+  mark
+}
+
+fn Court.march_toward(edit self, realm: Kingdom, goal: TownId) {
+  claim identical(self, Court { ..old self, town: @town, march: @march })
+
+  var march = @march else March { road: realm.route(@town, goal, march_time)[0], watches_done: 0 }
+  march.watches_done += 1
+  if march.watches_done < march_time(march.road) {
+    @march = march
+  } else {
+    (@town, @march) = (march.road.to, none)
+  }
+}
+
+// How the court spends a night. It's `unlodged` when it has no mark to go to.
+pub type Night = lodged | last_of_stay | on_the_road | unlodged
+
+pub fn Court.spend_night(edit self) -> Night {
+  claim identical(self, Court { ..old self, nights_left: max(old @nights_left - 1, 0) })
+
+  if @nights_left == 0 {
+    return if @reached < @marks.size { :on_the_road } else { :unlodged }
+  }
+
+  @nights_left -= 1
+  if @nights_left == 0 { :last_of_stay } else { :lodged }
+}
+
+// A mark that's still to come, and the nights on the road between the stay before and this one.
+pub data Stop { mark: Mark, arrives: Time, road_nights: Size }
+
+pub data Itinerary { stops: List<Stop>, ends: Time }
+
+// Works out when the court will reach each mark that's left, and when its last stay will end.
+pub fn Court.itinerary(self, realm: Kingdom, now: Time) -> Itinerary {
+  var court = copy self, time = now, road_nights = 0, stops = List<Stop>()
+  while court.reached < court.marks.size or court.nights_left > 0 {
+    time += 1
+    if court.advance(realm) is some(mark) {
+      stops.push(Stop { mark, arrives: time, road_nights: replace(edit road_nights, 0) })
+    }
+
+    if calendar.is_dinner_time(time) and court.spend_night() is :on_the_road { road_nights += 1 }
+  }
+
+  Itinerary { stops, ends: time }
+}
