@@ -32,7 +32,7 @@ pub type Court {
   // The court never skips a mark, or goes back to one.
   claim every method { old @reached <= @reached <= old @reached + 1 }
 
-pub fn Court.new(town: TownId) -> Court { Court { town } }
+pub fn Court.new(town: TownId, nights_left: Size = 0) -> Court { Court { town, nights_left } }
 
 // A baggage train is slower than a rider, most of all in a lane.
 pub fn march_time(road: Road) -> Size {

@@ -18,14 +18,16 @@ pub type Grain {
   // The harvest isn't counted again to make that true, and what's eaten stays eaten.
   claim every method { @harvested == old @harvested and @eaten >= old @eaten }
 
-pub fn Grain.new(realm: Kingdom) -> Grain {
-  claim result.stored == realm.harvest and result.harvested == realm.harvest.sum()
+// `provisions` is what the court has on its wagons at the start.
+pub fn Grain.new(realm: Kingdom, provisions: Size = 0) -> Grain {
+  claim result.stored == realm.harvest and result.harvested == realm.harvest.sum() + provisions
   claim every sacks in result.hidden { sacks == 0 }
 
   Grain {
     stored: realm.harvest,
     hidden: List.filled(barn_count, 0),
-    harvested: realm.harvest.sum(),
+    on_wagons: provisions,
+    harvested: realm.harvest.sum() + provisions,
   }
 }
 

@@ -1,0 +1,143 @@
+// All that goes on whether or not the officer is there: the court moves and eats, word travels, and
+// villagers hide their grain.
+import ./calendar { Time }
+import ./court { Court, Mark, Night }
+import ./grain { Grain }
+import ./kingdom { BarnId, Kingdom, TownId, barn_count, town_count, town_of }
+import ./news { News }
+import ./purveyance { Haul, ration, wagon_room }
+
+// The court spends its first nights in the palace, which gives the officer a head start.
+pub const palace_nights = 3
+pub const provisions = palace_nights * ration + wagon_room
+
+pub type Event =
+  | warned(town: TownId, about: TownId)
+  | moved_in(mark: Mark, found: Size, shortfall: Size)
+  | wagons_ran_out
+  | foraged(Haul)
+  | feasted(sacks: Size)
+  | went_hungry
+  | slept_unlodged
+
+pub type World {
+  pub readonly kingdom: Kingdom,
+  pub readonly now: Time = 0,
+  pub readonly grain: Grain,
+  pub readonly news: News,
+  pub readonly court: Court,
+  // The towns whose reeves have sworn that nothing will be taken from behind a chalked door.
+  pub readonly sworn: Set<TownId> = Set(),
+}
+  // A village hides food only after a warning has traveled there, on the kingdom's own roads.
+  claim hides_only_if_warned(@grain, @news, @now)
+  claim @news.roads == @kingdom.roads
+
+  // The ledger always accounts for the sacks that the tour began with.
+  claim @grain.harvested == @kingdom.harvest.sum() + provisions
+  claim every method { @kingdom.harvest == old @kingdom.harvest }
+
+spec fn hides_only_if_warned(grain: Grain, news: News, now: Int) -> Bool {
+  every barn in 0..barn_count {
+    if grain.hidden[barn] > 0 { news.has_reached(barn / 3, now) }
+  }
+}
+
+pub fn World.new(take realm: Kingdom) -> World {
+  World {
+    grain: Grain.new(realm, provisions),
+    news: News.new(realm.roads),
+    court: Court.new(realm.capital, palace_nights),
+    kingdom: realm,
+  }
+}
+
+pub fn World.is_afraid(self, town: TownId) -> Bool { @news.is_afraid(town, @now) }
+
+pub fn World.chalk(edit self, mark: Mark) { @court.add_mark(mark) }
+
+pub fn World.swear_in(edit self, town: TownId) { _ = @sworn.add(town) }
+
+pub fn World.pass_watch(edit self) -> List<Event> {
+  claim @now == old @now + 1
+
+  for barn in 0..barn_count { @tend(barn) }
+  @now += 1
+  var events = @fresh_warnings()
+  if @court.advance(@kingdom) is some(mark) { events.append(@move_in(mark)) }
+  if calendar.is_dinner_time(@now) {
+    night = @court.spend_night()
+    events.append(@dine(night))
+  }
+
+  events
+}
+
+// The sacks that frightened villagers carry off from one barn in a watch.
+table hiding_pace(is_chalked: Bool, is_sworn: Bool) -> Size {
+  false | _     => 2
+  true  | false => 1
+  true  | true  => 0
+}
+
+// Grain rots in a pit, so villagers bring it back once they're calm, but never to a chalked door.
+fn World.tend(edit self, barn: BarnId) {
+  claim @now == old @now
+
+  // Each sack is hidden while its village is afraid, and not just after some warning long ago.
+  claim @grain.hidden[barn] <= (old @grain).hidden[barn] or @is_afraid(town_of(barn))
+
+  is_chalked = @court.is_chalked(barn)
+  if @is_afraid(town_of(barn)) {
+    @grain.hide(barn, min(hiding_pace(is_chalked, @sworn.has(town_of(barn))), @grain.stored[barn]))
+  } else if @grain.hidden[barn] > 0 and not is_chalked {
+    @grain.dig_up(barn, 1)
+  }
+}
+
+// Reports the calm towns that a warning has just reached.
+fn World.fresh_warnings(self) -> List<Event> {
+  var events = List<Event>()
+  for town in 0..town_count {
+    journey = @news.journeys.first_where(
+      journey => journey.road.to == town and journey.arrives == @now
+    ) else continue
+
+    if not @news.is_afraid(town, @now - 1) { events.push(:warned(town, journey.about)) }
+  }
+
+  events
+}
+
+fn World.move_in(edit self, mark: Mark) -> List<Event> {
+  claim @now == old @now
+
+  supply = purveyance.move_in(edit @grain, @kingdom, mark)
+  @spread_word([Haul { barn: mark.barn, sacks: supply.found }] + supply.foraged)
+  var events: List<Event> = [:moved_in(mark, supply.found, supply.shortfall)]
+  for haul in supply.foraged { events.push(:foraged(haul)) }
+  events
+}
+
+fn World.dine(edit self, night: Night) -> List<Event> {
+  claim @now == old @now
+
+  dinner = purveyance.dine(edit @grain, @kingdom, @court.town, night is :last_of_stay)
+  @spread_word(dinner.foraged)
+  var events = List<Event>()
+  if night is :unlodged { events.push(:slept_unlodged) }
+  if not dinner.foraged.is_empty() { events.push(:wagons_ran_out) }
+  for haul in dinner.foraged { events.push(:foraged(haul)) }
+  if dinner.eaten < ration { events.push(:went_hungry) }
+  if dinner.eaten > ration { events.push(:feasted(dinner.eaten)) }
+  events
+}
+
+// Word sets out from each town that has lost anything.
+fn World.spread_word(edit self, hauls: [Haul]) {
+  claim @now == old @now
+
+  for town in 0..town_count {
+    if hauls.any(haul => town_of(haul.barn) == town and haul.sacks > 0) { @news.spread(town, @now) }
+  }
+}
