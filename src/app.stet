@@ -1,7 +1,95 @@
-// The state of the interface, and what the player can do to it.
+// The state of the interface, and what each key does to it.
+import extra/tui { Key }
+import ./game { Game, Order }
 import ./generate
-import ./kingdom { Kingdom }
+import ./kingdom { Kingdom, TownId, town_count }
 
-pub type App { pub readonly seed: Int, pub readonly kingdom: Kingdom }
+pub type App {
+  pub readonly seed: Int,
+  pub readonly game: Game,
+  // The town that the player is looking at.
+  pub readonly cursor: TownId,
+  // The reply to the last key, if it needed one.
+  pub readonly notice: Text = "",
+  pub readonly has_quit: Bool = false,
+}
 
-pub fn App.new(seed: Int) -> App { App { seed, kingdom: generate.kingdom_from(seed) } }
+pub fn App.new(seed: Int) -> App {
+  game = Game.new(generate.kingdom_from(seed))
+  App { seed, cursor: game.town, game }
+}
+
+// Shows one more watch of whatever the officer is doing.
+pub fn App.animate(edit self) {
+  if @game.is_busy() { @game.pass_watch() }
+}
+
+// A key skips the rest of an animation, so typing ahead plays the same game as waiting does.
+pub fn App.press(edit self, key: Key) {
+  @game.finish_activity()
+  @notice.clear()
+  @press_on_map(key)
+}
+
+table direction(key: Key) -> (F64, F64)? {
+  :left or :char('h')  => (-1.0, 0.0)
+  :right or :char('l') => (1.0, 0.0)
+  :up or :char('k')    => (0.0, -1.0)
+  :down or :char('j')  => (0.0, 1.0)
+  else                 => none
+}
+
+fn App.press_on_map(edit self, key: Key) {
+  if direction(key) is some(step) {
+    @cursor = town_toward(@game.world.kingdom, @cursor, step) else @cursor
+    return
+  }
+
+  match key {
+    :enter => @ride()
+    :char(' ') => @order(:wait)
+    :char('i') => @order_here(:inspect)
+    :char('q') => @has_quit = true
+    :char(letter) => @look_up(letter)
+    else => {}
+  }
+}
+
+// Returns the nearest town in a direction. One that's off to the side counts as farther.
+fn town_toward(realm: Kingdom, from: TownId, step: (F64, F64)) -> TownId? {
+  var candidates = List<(F64, TownId)>()
+  for town in 0..town_count {
+    x = realm.towns[town].at.x - realm.towns[from].at.x
+    y = realm.towns[town].at.y - realm.towns[from].at.y
+    (ahead, aside) = (x * step.0 + y * step.1, (x * step.1 - y * step.0).abs())
+    if ahead > aside { candidates.push((ahead + 2.0 * aside, town)) }
+  }
+
+  candidates.min_by(candidate => candidate.0).map(candidate => candidate.1)
+}
+
+// A capital letter picks the town with that initial.
+fn App.look_up(edit self, letter: Char) {
+  @cursor =
+    @game.world.kingdom.towns.find_where(town => town.name.starts_with("{letter}")) else return
+}
+
+// Rides one road of the way to the cursor, so that the player can stop at any town between.
+fn App.ride(edit self) {
+  route = @game.world.kingdom.route(@game.town, @cursor, road => road.leagues)
+  if route.first() is some(road) {
+    @order(:ride(road.to))
+  } else {
+    @notice = "Pick another town with the arrow keys, and then press Enter to ride there."
+  }
+}
+
+fn App.order(edit self, order: Order) {
+  @game.begin(order) catch refusal { @notice = refusal.message }
+}
+
+// For an order whose result should be in view.
+fn App.order_here(edit self, order: Order) {
+  @cursor = @game.town
+  @order(order)
+}

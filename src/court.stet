@@ -45,9 +45,11 @@ pub fn Court.add_mark(edit self, mark: Mark) {
   @marks.push(mark)
 }
 
+pub fn Court.marks_ahead(self) -> [Mark] { @marks[@reached..] }
+
 // Whether a door has a mark that the court has yet to reach.
 pub fn Court.is_chalked(self, barn: BarnId) -> Bool {
-  @marks[@reached..].any(mark => mark.barn == barn)
+  @marks_ahead().any(mark => mark.barn == barn)
 }
 
 // Passes one watch. Returns the mark that the court arrived at, if it did.

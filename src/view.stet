@@ -1,21 +1,73 @@
-// What the screen shows, and what each key does.
+// The layout of the screen.
 import extra/term_ui as ui
 import ./app { App }
-import ./atlas { Atlas }
+import ./calendar
+import ./game { Game }
+import ./map_view
 import ./palette
+import ./verdict
 
-pub fn show(edit app: App) {
-  ui.label("Kingdom {app.seed}")
-  ui.canvas((edit frame) => {
-    var map = Atlas.new(app.kingdom, (frame.columns, frame.rows))
-    for town in app.kingdom.towns {
-      map.put_at(town.at, "⌂", palette.strong)
-      map.put_label(town.at, town.name, palette.plain)
-    }
+const least_columns = 80
+const least_rows = 24
 
-    frame.put_frame(0, 0, map.frame)
+// How long each watch is shown for while the officer is busy.
+const watch_time = 250ms
+
+const keys = [
+  ("←↑↓→", "look"),
+  ("Enter", "ride"),
+  ("i", "inspect"),
+  ("Space", "wait"),
+  ("q", "quit"),
+]
+
+pub fn show(edit state: App) {
+  ui.intercept_keys(event => {
+    :key(key, :plain) = event else return false
+    state.press(key)
+    if state.has_quit { ui.quit() }
+    true
   })
 
-  if ui.is_pressed(:char('q'), help: "quit") { ui.quit() }
-  ui.key_help()
+  if state.game.is_busy() and ui.every("watch", watch_time) { state.animate() }
+
+  ui.with_size((columns, rows) => {
+    if columns < least_columns or rows < least_rows {
+      ui.text("Please make this window at least {least_columns} by {least_rows}.")
+    } else {
+      board(state)
+    }
+  })
+}
+
+fn board(state: App) {
+  ui.column(height: :fill, style: palette.plain, () => {
+    header(state.game)
+    ui.canvas((edit frame) => map_view.draw(edit frame, state.game, state.cursor))
+    if state.notice.is_empty() {
+      palette.key_line(keys)
+    } else {
+      ui.label(state.notice, palette.gold)
+    }
+  })
+}
+
+fn header(tour: Game) {
+  now = tour.world.now
+  ui.row(gap: 3, padding: (1, 0), () => {
+    if now < calendar.winter {
+      ui.label(
+        "Day {calendar.day_of(now)} of {calendar.tour_days}, {calendar.watch_name(now)}",
+        palette.strong,
+      )
+    } else {
+      ui.label("Winter", palette.strong)
+    }
+
+    ui.spacer()
+    ui.label(
+      "Favor {"♥".repeat(tour.favor)}{"·".repeat(verdict.most_favor - tour.favor)}",
+      palette.royal,
+    )
+  })
 }

@@ -1,5 +1,43 @@
-test "the screen names every town" {
-  var app = App.new(7), session = ui.Session.new((80, 24))
-  frame = session.render((edit provider) => with ui.View = edit provider { show(edit app) })
-  expect app.kingdom.towns.all(town => frame.text().contains(town.name))
+type Player { app: App, session: ui.Session }
+
+fn Player.new(seed: Int = 7, size: (Int, Int) = (80, 24)) -> Player {
+  var player = Player { app: App.new(seed), session: ui.Session.new(size) }
+  _ = player.screen()
+  player
+}
+
+fn Player.screen(edit self) -> Text {
+  @session.render((edit provider) => with ui.View = edit provider { show(edit @app) }).text()
+}
+
+// Returns the screen once these keys have been typed, and whatever they started has ended.
+fn Player.type_keys(edit self, keys: Str) -> Text {
+  @session.send_keys(keys)
+  _ = @screen()
+  while @app.game.is_busy() {
+    @session.advance(watch_time)
+    _ = @screen()
+  }
+
+  @screen()
+}
+
+test "the map shows every town, the court and the officer" {
+  var player = Player.new()
+  screen = player.screen()
+  expect player.app.game.world.kingdom.towns.all(town => screen.contains(town.name))
+  expect screen.contains("@♛") and screen.contains("Day 1 of 30, morning")
+}
+
+test "time passes only while the officer is busy" {
+  var player = Player.new()
+  player.session.advance(1h)
+  expect player.screen().contains("Day 1 of 30, morning")
+  expect player.type_keys("i   ").contains("Day 2 of 30, afternoon")
+  expect player.type_keys("i").contains("You know these barns")
+}
+
+test "a small window asks for more room" {
+  var player = Player.new(size: each((79, 24), (80, 23)))
+  expect player.screen().contains("at least 80 by 24")
 }

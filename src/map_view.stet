@@ -1,0 +1,68 @@
+// The map, with the towns, the marks, the warnings, the court and the officer on it.
+import extra/tui { Frame, Style }
+import ./atlas { Atlas, along }
+import ./court
+import ./game { Game }
+import ./kingdom { TownId, town_count, town_of }
+import ./palette
+import ./verdict
+
+pub fn draw(edit frame: Frame, tour: Game, cursor: TownId) {
+  var map = Atlas.new(tour.world.kingdom, (frame.columns, frame.rows))
+  for town in 0..town_count { draw_town(edit map, tour, town, town == cursor) }
+  draw_warnings(edit map, tour)
+  draw_court(edit map, tour)
+  draw_officer(edit map, tour)
+  frame.put_frame(0, 0, map.frame)
+}
+
+fn draw_town(edit map: Atlas, tour: Game, id: TownId, is_selected: Bool) {
+  town = tour.world.kingdom.towns[id]
+  style = if verdict.winter_shortage(tour.world, id) > 0 {
+    palette.bad
+  } else if tour.world.is_afraid(id) {
+    palette.warning
+  } else if tour.counts.has(id) {
+    palette.strong
+  } else {
+    palette.unknown
+  }
+
+  map.put_at(town.at, "⌂", style)
+  map.put_label(town.at, town.name, Style { ..style, reverse: is_selected })
+
+  // A marked town shows its place in the court's queue.
+  if tour.world.court.marks_ahead().find_where(mark => town_of(mark.barn) == id) is some(place) {
+    (column, row) = map.cell(town.at)
+    map.put(column + 1, row, "{place + 1}", palette.royal)
+  }
+}
+
+fn draw_warnings(edit map: Atlas, tour: Game) {
+  for journey in tour.world.news.under_way(tour.world.now) {
+    // Counting from 1 keeps a warning that has just set out off its town.
+    done = tour.world.now - journey.sets_out + 1
+    at = along(tour.world.kingdom, journey.road, done, journey.arrives - journey.sets_out + 1)
+    map.put_at(at, "!", Style { ..palette.warning, reverse: true })
+  }
+}
+
+fn draw_court(edit map: Atlas, tour: Game) {
+  at = match tour.world.court.march {
+    some(march) =>
+      along(tour.world.kingdom, march.road, march.watches_done, court.march_time(march.road))
+    none => tour.world.kingdom.towns[tour.world.court.town].at
+  }
+
+  map.put_at(at, "♛", Style { ..palette.royal, reverse: true })
+}
+
+// The officer is drawn a column to the left, so as not to cover a town or the court.
+fn draw_officer(edit map: Atlas, tour: Game) {
+  (column, row) = map.cell(match tour.activity {
+    some(:riding(road, done)) => along(tour.world.kingdom, road, done, road.leagues)
+    else => tour.world.kingdom.towns[tour.town].at
+  })
+
+  map.put(column - 1, row, "@", Style { ..palette.rider, reverse: true })
+}
