@@ -1,3 +1,4 @@
+import ./game { Game, Order }
 import ./kingdom { Kingdom, Point, Road, RoadKind, Town, TownId, barn_count, town_count }
 
 // A kingdom that's easy to reason about. Its towns are in a row along one market road, two leagues
@@ -18,4 +19,12 @@ pub fn high_street() -> Kingdom {
 
 fn both_ways(a: TownId, b: TownId, kind: RoadKind) -> List<Road> {
   [Road { from: a, to: b, leagues: 2, kind }, Road { from: b, to: a, leagues: 2, kind }]
+}
+
+// Carries each order out to its end.
+pub fn play(edit tour: Game, orders: [Order]) {
+  for order in orders {
+    tour.begin(order)
+    tour.finish_activity()
+  }
 }

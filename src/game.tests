@@ -1,24 +1,17 @@
-import ./fixtures { high_street }
-
-fn Game.play(edit self, orders: [Order]) {
-  for order in orders {
-    @begin(order)
-    @finish_activity()
-  }
-}
+import ./fixtures { high_street, play }
 
 test "riding takes a watch a league, inspecting takes one, and chalking none" {
   var game = Game.new(high_street())
-  game.play([:ride(9)])
+  play(edit game, [:ride(9)])
   expect game.town == 9 and game.world.now == 2 and game.counts.is_empty()
-  game.play([:inspect, :chalk(1, 2)])
+  play(edit game, [:inspect, :chalk(1, 2)])
   expect game.world.now == 3
     and game.counts.get(9) == Count { at: 3, stored: [20, 20, 20], hidden: 0 }
 }
 
 test "orders that make no sense are refused" {
   var game = Game.new(high_street())
-  game.play([:inspect, :chalk(0, 1)])
+  play(edit game, [:inspect, :chalk(0, 1)])
   expect game.begin(:ride(5)) fails :no_road
   expect game.begin(:inspect) fails :already_counted
   expect game.begin(:chalk(0, 2)) fails :already_chalked
@@ -28,17 +21,17 @@ test "orders that make no sense are refused" {
 
 test "a count goes stale until the officer comes back, or the court takes something" {
   var game = Game.new(high_street())
-  game.play([:ride(1), :inspect, :chalk(0, 2), :ride(2), :inspect, :ride(3)])
-  while game.world.now < 18 { game.play([:wait]) }
+  play(edit game, [:ride(1), :inspect, :chalk(0, 2), :ride(2), :inspect, :ride(3)])
+  while game.world.now < 18 { play(edit game, [:wait]) }
   expect game.counts.get(1) == Count { at: 12, stored: [0, 20, 20], hidden: 0 }
   expect game.counts.get(2)?.hidden == 0 and game.world.grain.hidden_in(2) == 12
-  game.play([:ride(2)])
+  play(edit game, [:ride(2)])
   expect game.counts.get(2) == Count { at: 20, stored: [12, 12, 12], hidden: 24 }
 }
 
 test "an officer who marks nothing is dismissed" {
   var game = Game.new(high_street())
-  while game.outcome() is none { game.play([:wait]) }
+  while game.outcome() is none { play(edit game, [:wait]) }
   expect game.outcome() == :dismissed and calendar.day_of(game.world.now) == 9
   expect game.begin(:wait) fails :tour_is_over
 }

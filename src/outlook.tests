@@ -1,0 +1,34 @@
+import ./fixtures { high_street, play }
+
+test "a chalked barn doesn't count toward the winter" {
+  var tour = Game.new(high_street())
+  expect winter_store(tour, 0) is none
+  play(edit tour, [:inspect, :chalk(2, 1)])
+  expect winter_store(tour, 0) == 40
+}
+
+test "the forecast follows the wagons from stop to stop" {
+  var tour = Game.new(high_street())
+  play(edit tour, [
+    :ride(9),
+    :inspect,
+    :chalk(0, 3),
+    :ride(10),
+    :ride(11),
+    :ride(12),
+    :inspect,
+    :chalk(0, 1),
+  ])
+  legs = forecast(tour).legs
+  expect legs.map(leg => (leg.road_shortfall, leg.barn_shortfall, leg.wagons_after))
+    == [(0, 10, 10), (10, 0, 10)]
+}
+
+test "the court arrives when the forecast said" {
+  var tour = Game.new(high_street())
+  play(edit tour, [:ride(9), :chalk(0, 1), :ride(8), :chalk(0, 1), :chalk(1, 2)])
+  expected = forecast(tour)
+  while tour.world.now < expected.ends { play(edit tour, [:wait]) }
+  arrivals = tour.chronicle.filter(entry => entry.event is :moved_in(_, _, _))
+  expect arrivals.map(entry => entry.at) == expected.legs.map(leg => leg.stop.arrives)
+}
