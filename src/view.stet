@@ -5,10 +5,13 @@ import ./calendar
 import ./game { Game }
 import ./map_view
 import ./palette
+import ./panels
 import ./verdict
 
 const least_columns = 80
 const least_rows = 24
+const notes_width = 30
+const chronicle_rows = 3
 
 // How long each watch is shown for while the officer is busy.
 const watch_time = 250ms
@@ -43,7 +46,22 @@ pub fn show(edit state: App) {
 fn board(state: App) {
   ui.column(height: :fill, style: palette.plain, () => {
     header(state.game)
-    ui.canvas((edit frame) => map_view.draw(edit frame, state.game, state.cursor))
+    ui.row(height: :fill, () => {
+      ui.canvas((edit frame) => map_view.draw(edit frame, state.game, state.cursor))
+      ui.column(
+        width: :fixed(notes_width),
+        padding: (1, 0),
+        () => panels.town_notes(state.game, state.cursor),
+      )
+    })
+
+    ui.column(height: :fixed(2 + chronicle_rows), padding: (1, 0), () => {
+      panels.court_rows(state.game)
+      for entry in state.game.chronicle.last_items(chronicle_rows) {
+        panels.chronicle_row(state.game, entry)
+      }
+    })
+
     if state.notice.is_empty() {
       palette.key_line(keys)
     } else {

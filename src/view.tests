@@ -41,3 +41,17 @@ test "a small window asks for more room" {
   var player = Player.new(size: each((79, 24), (80, 23)))
   expect player.screen().contains("at least 80 by 24")
 }
+
+test "a town's barns are unknown until they're inspected" {
+  var player = Player.new()
+  expect player.screen().contains("1 tithe barn  ?")
+  sacks = player.app.game.world.grain.stored[3 * player.app.game.town]
+  expect player.type_keys("i").contains("1 tithe barn {sacks} ▆")
+}
+
+test "the chronicle tells what a court with no marks gets up to" {
+  var player = Player.new()
+  expect player.screen().contains("Lodged through day 3")
+  screen = player.type_keys(" ".repeat(18))
+  expect screen.contains("Nowhere to go!") and screen.contains("Day 6: Foragers strip")
+}
