@@ -1,14 +1,19 @@
 // The state of the interface, and what each key does to it.
 import extra/tui { Key }
+import ./court { Nights }
 import ./game { Game, Order }
 import ./generate
-import ./kingdom { Kingdom, TownId, town_count }
+import ./kingdom { Door, Kingdom, TownId, town_count }
+import ./purveyance { ration }
+
+pub type Dialog = | chalking(Door, Nights)
 
 pub type App {
   pub readonly seed: Int,
   pub readonly game: Game,
   // The town that the player is looking at.
   pub readonly cursor: TownId,
+  pub readonly dialog: Dialog? = none,
   // The reply to the last key, if it needed one.
   pub readonly notice: Text = "",
   pub readonly has_quit: Bool = false,
@@ -28,7 +33,25 @@ pub fn App.animate(edit self) {
 pub fn App.press(edit self, key: Key) {
   @game.finish_activity()
   @notice.clear()
-  @press_on_map(key)
+  match @dialog {
+    none => @press_on_map(key)
+    some(_) if key is :escape => @dialog = none
+    some(:chalking(door, nights)) => @press_chalking(key, door, nights)
+  }
+}
+
+// How a key changes the number in a dialog.
+table adjustment(key: Key) -> Int {
+  :left or :down or :char('h') or :char('j') or :char('-') => -1
+  :right or :up or :char('l') or :char('k') or :char('+') => 1
+  else => 0
+}
+
+table door_for(key: Key) -> Door? {
+  :char('1') => 0
+  :char('2') => 1
+  :char('3') => 2
+  else       => none
 }
 
 table direction(key: Key) -> (F64, F64)? {
@@ -45,6 +68,7 @@ fn App.press_on_map(edit self, key: Key) {
     return
   }
 
+  if door_for(key) is some(door) { return @start_chalking(door) }
   match key {
     :enter => @ride()
     :char(' ') => @order(:wait)
@@ -92,4 +116,27 @@ fn App.order(edit self, order: Order) {
 fn App.order_here(edit self, order: Order) {
   @cursor = @game.town
   @order(order)
+}
+
+// The tally starts at as many nights as the barn is known to hold.
+fn App.start_chalking(edit self, door: Door) {
+  @cursor = @game.town
+  if @game.refusal(:chalk(door, 1)) is some(refusal) {
+    @notice = refusal.message
+    return
+  }
+
+  sacks = @game.counts.get(@game.town).map(count => count.stored[door]) else ration
+  @dialog = :chalking(door, (sacks / ration).clamp(1, court.most_nights))
+}
+
+fn App.press_chalking(edit self, key: Key, door: Door, nights: Nights) {
+  if key is :enter {
+    @dialog = none
+    @order(:chalk(door, nights))
+  } else if door_for(key) is some(other) {
+    @start_chalking(other)
+  } else {
+    @dialog = :chalking(door, Nights.of(nights + adjustment(key)) else nights)
+  }
 }

@@ -2,6 +2,7 @@
 import extra/term_ui as ui
 import ./app { App }
 import ./calendar
+import ./dialogs
 import ./game { Game }
 import ./map_view
 import ./palette
@@ -20,6 +21,7 @@ const keys = [
   ("←↑↓→", "look"),
   ("Enter", "ride"),
   ("i", "inspect"),
+  ("1-3", "chalk"),
   ("Space", "wait"),
   ("q", "quit"),
 ]
@@ -39,6 +41,7 @@ pub fn show(edit state: App) {
       ui.text("Please make this window at least {least_columns} by {least_rows}.")
     } else {
       board(state)
+      if state.dialog is some(dialog) { dialogs.show(state, dialog) }
     }
   })
 }

@@ -55,3 +55,23 @@ test "the chronicle tells what a court with no marks gets up to" {
   screen = player.type_keys(" ".repeat(18))
   expect screen.contains("Nowhere to go!") and screen.contains("Day 6: Foragers strip")
 }
+
+test "chalking shows what a mark will lead to, and only Enter makes it" {
+  var player = Player.new()
+  var screen = player.type_keys("i1")
+  expect screen.contains("Chalk Fenley's tithe barn") and screen.contains("◀ 2 nights ▶")
+  expect screen.contains("Due on day 4.") and screen.contains("Winter: needs 25, keeps 26")
+  expect player.type_keys("+++").contains("It's 18 sacks short")
+  expect player.type_keys("2").contains("Chalk Fenley's mill")
+  player.session.send_event(:key(:escape, :plain))
+  expect player.screen().contains("No marks ahead")
+
+  screen = player.type_keys("1-\r")
+  expect screen.contains("1 Fenley day 4") and screen.contains("✗ 1 night")
+  expect player.type_keys("1").contains("That door has your mark on it already.")
+}
+
+test "a door can be chalked unseen" {
+  var player = Player.new()
+  expect player.type_keys("3").contains("You haven't looked behind this door.")
+}

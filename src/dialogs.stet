@@ -1,0 +1,84 @@
+// The boxes that open over the map.
+import extra/term_ui as ui
+import ./app { App, Dialog }
+import ./calendar
+import ./court { Nights }
+import ./game { Game }
+import ./kingdom { Door, barn_at }
+import ./outlook
+import ./palette
+import ./panels
+import ./purveyance { ration }
+import ./words
+
+// This leaves a town's notes in view on the smallest screen.
+const narrow = 50
+
+pub fn show(state: App, dialog: Dialog) {
+  match dialog {
+    :chalking(door, nights) => chalking(state.game, door, nights)
+  }
+}
+
+fn box(title: Str, width: Size, keys: [(Str, Str)], children: fn()) {
+  ui.overlay(if width > narrow { :center } else { :top_left }, width: :fixed(width), () => {
+    ui.column(style: palette.plain, () => ui.panel(title, border_style: palette.gold, () => {
+      ui.column(padding: (1, 0), children)
+      ui.label("")
+      palette.key_line(keys)
+    }))
+  })
+}
+
+// Shows what a mark would lead to, by trying it on a copy of the game.
+fn chalking(tour: Game, door: Door, nights: Nights) {
+  var trial = copy tour
+  trial.begin(:chalk(door, nights)) catch _ {
+    panic("this only opens for a door that can be chalked")
+  }
+
+  leg = outlook.forecast(trial).legs.last() else panic("the new mark is a stop")
+  title = "Chalk {words.barn_title(tour.world.kingdom, barn_at(tour.town, door))}"
+  box(title, narrow, [("←→", "nights"), ("Enter", "chalk it"), ("Esc", "leave it")], () => {
+    ui.label(
+      "◀ {words.nights(nights)} ▶  which takes {words.sacks(nights * ration)}",
+      palette.strong,
+    )
+    ui.label("")
+    if leg.stop.arrives > calendar.winter {
+      ui.text("Winter will come before the court does.", palette.warning)
+    } else {
+      arrival(leg)
+      stay(tour, leg)
+      panels.winter_row(trial, tour.town)
+    }
+  })
+}
+
+fn arrival(leg: outlook.Leg) {
+  road = if leg.stop.road_nights > 0 {
+    ", after {words.nights(leg.stop.road_nights)} on the road"
+  } else {
+    ""
+  }
+
+  ui.text("Due on day {words.day_ending(leg.stop.arrives)}{road}.", palette.plain)
+  if leg.road_shortfall > 0 { ui.text("The wagons will run out on the way!", palette.bad) }
+}
+
+fn stay(tour: Game, leg: outlook.Leg) {
+  if not tour.counts.has(tour.town) {
+    ui.text("You haven't looked behind this door.", palette.warning)
+  } else if leg.barn_shortfall > 0 {
+    ui.text("It's {words.sacks(leg.barn_shortfall)} short, so the court will forage!", palette.bad)
+  } else {
+    ui.text("It leaves with {words.sacks(leg.wagons_after)} for the next road.", palette.plain)
+  }
+
+  if not tour.world.sworn.has(tour.town) {
+    ui.text(
+      "If word gets here first, a sack a watch will vanish from behind this door.",
+      palette.faint,
+    )
+  }
+}
