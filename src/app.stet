@@ -4,6 +4,7 @@ import ./court { Nights }
 import ./game { Game, Order }
 import ./generate
 import ./kingdom { Door, Kingdom, TownId, town_count }
+import ./outlook
 import ./purveyance { ration }
 
 pub type Dialog = | chalking(Door, Nights)
@@ -118,7 +119,7 @@ fn App.order_here(edit self, order: Order) {
   @order(order)
 }
 
-// The tally starts at as many nights as the barn is known to hold.
+// The tally starts at as many nights as the barn should feed.
 fn App.start_chalking(edit self, door: Door) {
   @cursor = @game.town
   if @game.refusal(:chalk(door, 1)) is some(refusal) {
@@ -126,7 +127,7 @@ fn App.start_chalking(edit self, door: Door) {
     return
   }
 
-  sacks = @game.counts.get(@game.town).map(count => count.stored[door]) else ration
+  sacks = outlook.last_leg(outlook.with_mark(@game, door, 1)).found
   @dialog = :chalking(door, (sacks / ration).clamp(1, court.most_nights))
 }
 

@@ -32,12 +32,8 @@ fn box(title: Str, width: Size, keys: [(Str, Str)], children: fn()) {
 
 // Shows what a mark would lead to, by trying it on a copy of the game.
 fn chalking(tour: Game, door: Door, nights: Nights) {
-  var trial = copy tour
-  trial.begin(:chalk(door, nights)) catch _ {
-    panic("this only opens for a door that can be chalked")
-  }
-
-  leg = outlook.forecast(trial).legs.last() else panic("the new mark is a stop")
+  trial = outlook.with_mark(tour, door, nights)
+  leg = outlook.last_leg(trial)
   title = "Chalk {words.barn_title(tour.world.kingdom, barn_at(tour.town, door))}"
   box(title, narrow, [("←→", "nights"), ("Enter", "chalk it"), ("Esc", "leave it")], () => {
     ui.label(
@@ -68,17 +64,19 @@ fn arrival(leg: outlook.Leg) {
 
 fn stay(tour: Game, leg: outlook.Leg) {
   if not tour.counts.has(tour.town) {
-    ui.text("You haven't looked behind this door.", palette.warning)
-  } else if leg.barn_shortfall > 0 {
+    return ui.text("You haven't looked behind this door.", palette.warning)
+  }
+
+  if leg.spirited_away > 0 {
+    ui.text(
+      "Word will be here first: {words.sacks(leg.spirited_away)} will go into the pit, leaving {leg.found}.",
+      palette.warning,
+    )
+  }
+
+  if leg.barn_shortfall > 0 {
     ui.text("It's {words.sacks(leg.barn_shortfall)} short, so the court will forage!", palette.bad)
   } else {
     ui.text("It leaves with {words.sacks(leg.wagons_after)} for the next road.", palette.plain)
-  }
-
-  if not tour.world.sworn.has(tour.town) {
-    ui.text(
-      "If word gets here first, a sack a watch will vanish from behind this door.",
-      palette.faint,
-    )
   }
 }

@@ -1,9 +1,11 @@
 // What the officer can expect, going by the last counts. Villagers may have other plans.
 import ./calendar { Time }
-import ./court { Stop }
+import ./court { Nights, Stop }
 import ./game { Game }
-import ./kingdom { TownId, barn_at, barns_per_town, door_of, town_of }
+import ./kingdom { Door, TownId, barn_at, barns_per_town, door_of, town_of }
+import ./news { News }
 import ./purveyance { ration, wagon_room }
+import ./world
 
 // Returns what a town will have left once the court has been to its chalked doors, or none if the
 // town hasn't been inspected.
@@ -14,11 +16,18 @@ pub fn winter_store(tour: Game, town: TownId) -> Size? {
     if not tour.world.court.is_chalked(barn_at(town, door)) { sacks += count.stored[door] }
   }
 
+  for leg in forecast(tour).legs {
+    if town_of(leg.stop.mark.barn) == town { sacks += leg.spirited_away }
+  }
+
   sacks
 }
 
 pub data Leg {
   stop: Stop,
+  // What should be behind the door when the court opens it, and what will have gone by then.
+  found: Size,
+  spirited_away: Size,
   // The sacks that the wagons will lack on the way there, and that the barn will lack for the stay.
   road_shortfall: Size,
   barn_shortfall: Size,
@@ -27,27 +36,59 @@ pub data Leg {
 
 pub data Forecast { legs: List<Leg>, ends: Time }
 
-// A barn that was never counted is taken to hold just enough.
+// This allows for the warnings that the marks will set off, but not for those that foragers might.
 pub fn forecast(tour: Game) -> Forecast {
   itinerary = tour.world.court.itinerary(tour.world.kingdom, tour.world.now)
-  var legs = List<Leg>(), wagons = tour.world.grain.on_wagons
+  var legs = List<Leg>(), wagons = tour.world.grain.on_wagons, news = copy tour.world.news
   if tour.world.court.nights_left > 0 {
     wagons = (wagons - tour.world.court.nights_left * ration).clamp(0, wagon_room)
   }
 
   for stop in itinerary.stops {
     (on_road, for_stay) = (stop.road_nights * ration, stop.mark.nights * ration)
-    count = tour.counts.get(town_of(stop.mark.barn))
-    found = count.map(known => known.stored[door_of(stop.mark.barn)]) else for_stay
+
+    // A barn that was never counted is taken to hold just enough.
+    (found, spirited_away) = barn_on_arrival(tour, news, stop) else (for_stay, 0)
     road_shortfall = max(on_road - wagons, 0)
+    barn_shortfall = max(for_stay - found, 0)
     wagons = min(max(wagons - on_road, 0) + max(found - for_stay, 0), wagon_room)
     legs.push(Leg {
       stop,
+      found,
+      spirited_away,
       road_shortfall,
-      barn_shortfall: max(for_stay - found, 0),
+      barn_shortfall,
       wagons_after: wagons,
     })
+
+    if found > 0 { news.spread(town_of(stop.mark.barn), stop.arrives) }
   }
 
   Forecast { legs, ends: itinerary.ends }
+}
+
+// Splits a barn's last count into the sacks that the court will find and those that it won't.
+fn barn_on_arrival(tour: Game, news: News, stop: Stop) -> (Size, Size)? {
+  town = town_of(stop.mark.barn)
+  count = try tour.counts.get(town)
+  sacks = count.stored[door_of(stop.mark.barn)]
+  var gone = 0
+  for time in count.at..stop.arrives {
+    if news.is_afraid(town, time) {
+      gone += min(world.hiding_pace(true, tour.world.sworn.has(town)), sacks - gone)
+    }
+  }
+
+  (sacks - gone, gone)
+}
+
+// Returns the game as it would be with one more mark, which the officer has to be free to make.
+pub fn with_mark(tour: Game, door: Door, nights: Nights) -> Game {
+  var trial = copy tour
+  trial.begin(:chalk(door, nights)) catch _ { panic("the caller checks that it can be chalked") }
+  trial
+}
+
+pub fn last_leg(tour: Game) -> Leg {
+  forecast(tour).legs.last() else panic("there's a mark ahead")
 }

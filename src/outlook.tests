@@ -19,9 +19,11 @@ test "the forecast follows the wagons from stop to stop" {
     :inspect,
     :chalk(0, 1),
   ])
+
+  // Word of town 9 reaches town 12 five watches before the court, and takes five sacks.
   legs = forecast(tour).legs
   expect legs.map(leg => (leg.road_shortfall, leg.barn_shortfall, leg.wagons_after))
-    == [(0, 10, 10), (10, 0, 10)]
+    == [(0, 10, 10), (10, 0, 5)]
 }
 
 test "the court arrives when the forecast said" {
@@ -31,4 +33,13 @@ test "the court arrives when the forecast said" {
   while tour.world.now < expected.ends { play(edit tour, [:wait]) }
   arrivals = tour.chronicle.filter(entry => entry.event is :moved_in(_, _, _))
   expect arrivals.map(entry => entry.at) == expected.legs.map(leg => leg.stop.arrives)
+}
+
+test "the forecast sees that word of one mark will spoil the next" {
+  var tour = Game.new(high_street())
+  play(edit tour, [:ride(1), :chalk(0, 2), :ride(2), :inspect, :chalk(0, 1)])
+  leg = last_leg(tour)
+  expect (leg.found, leg.spirited_away) == (18, 2) and winter_store(tour, 2) == 42
+  while tour.world.now < leg.stop.arrives { play(edit tour, [:wait]) }
+  expect tour.chronicle.any(entry => entry.event == :moved_in(leg.stop.mark, 18, 0))
 }

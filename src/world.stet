@@ -74,7 +74,7 @@ pub fn World.pass_watch(edit self) -> List<Event> {
 }
 
 // The sacks that frightened villagers carry off from one barn in a watch.
-table hiding_pace(is_chalked: Bool, is_sworn: Bool) -> Size {
+pub table hiding_pace(is_chalked: Bool, is_sworn: Bool) -> Size {
   false | _     => 2
   true  | false => 1
   true  | true  => 0
