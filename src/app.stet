@@ -6,8 +6,10 @@ import ./generate
 import ./kingdom { Door, Kingdom, TownId, town_count }
 import ./outlook
 import ./purveyance { ration }
+import ./reeve { Deal }
+import ./words
 
-pub type Dialog = | chalking(Door, Nights)
+pub type Dialog = chalking(Door, Nights) | choosing_deal | haggling(Deal, offer: Size)
 
 pub type App {
   pub readonly seed: Int,
@@ -21,8 +23,8 @@ pub type App {
 }
 
 pub fn App.new(seed: Int) -> App {
-  game = Game.new(generate.kingdom_from(seed))
-  App { seed, cursor: game.town, game }
+  tour = Game.new(generate.kingdom_from(seed))
+  App { seed, cursor: tour.town, game: tour }
 }
 
 // Shows one more watch of whatever the officer is doing.
@@ -38,6 +40,8 @@ pub fn App.press(edit self, key: Key) {
     none => @press_on_map(key)
     some(_) if key is :escape => @dialog = none
     some(:chalking(door, nights)) => @press_chalking(key, door, nights)
+    some(:choosing_deal) => @press_choosing_deal(key)
+    some(:haggling(deal, offer)) => @press_haggling(key, deal, offer)
   }
 }
 
@@ -74,6 +78,7 @@ fn App.press_on_map(edit self, key: Key) {
     :enter => @ride()
     :char(' ') => @order(:wait)
     :char('i') => @order_here(:inspect)
+    :char('b') => @start_bargaining()
     :char('q') => @has_quit = true
     :char(letter) => @look_up(letter)
     else => {}
@@ -113,6 +118,13 @@ fn App.order(edit self, order: Order) {
   @game.begin(order) catch refusal { @notice = refusal.message }
 }
 
+// Tells the player why not, if an order would be refused.
+fn App.is_allowed(edit self, order: Order) -> Bool {
+  refusal = @game.refusal(order) else return true
+  @notice = refusal.message
+  false
+}
+
 // For an order whose result should be in view.
 fn App.order_here(edit self, order: Order) {
   @cursor = @game.town
@@ -122,10 +134,7 @@ fn App.order_here(edit self, order: Order) {
 // The tally starts at as many nights as the barn should feed.
 fn App.start_chalking(edit self, door: Door) {
   @cursor = @game.town
-  if @game.refusal(:chalk(door, 1)) is some(refusal) {
-    @notice = refusal.message
-    return
-  }
+  if not @is_allowed(:chalk(door, 1)) { return }
 
   sacks = outlook.last_leg(outlook.with_mark(@game, door, 1)).found
   @dialog = :chalking(door, (sacks / ration).clamp(1, court.most_nights))
@@ -139,5 +148,38 @@ fn App.press_chalking(edit self, key: Key, door: Door, nights: Nights) {
     @start_chalking(other)
   } else {
     @dialog = :chalking(door, Nights.of(nights + adjustment(key)) else nights)
+  }
+}
+
+fn App.start_bargaining(edit self) {
+  @cursor = @game.town
+  if @game.counts.has(@game.town) {
+    @dialog = :choosing_deal
+  } else {
+    @notice = game.Refusal.not_inspected.message
+  }
+}
+
+fn App.press_choosing_deal(edit self, key: Key) {
+  :char(digit) = key else return
+  deal = Deal.all.get(Int(digit) - Int('1')) else return
+  if @is_allowed(:offer(deal, 0)) { @dialog = :haggling(deal, @highest_offer(deal)) }
+}
+
+fn App.highest_offer(self, deal: Deal) -> Size { min(@game.asking_price(deal), @game.crowns) }
+
+fn App.press_haggling(edit self, key: Key, deal: Deal, offer: Size) {
+  if key is not :enter {
+    @dialog = :haggling(deal, (offer + adjustment(key)).clamp(0, @highest_offer(deal)))
+    return
+  }
+
+  @dialog = none
+  @order(:offer(deal, offer))
+  name = @game.world.kingdom.towns[@game.town].reeve.name
+  @notice = if @game.activity is some(:arguing) {
+    "{name} takes offense, and argues for a whole watch. It's his full price now."
+  } else {
+    "{name} pockets {words.crowns(offer)}, and shakes your hand."
   }
 }

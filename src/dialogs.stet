@@ -9,6 +9,7 @@ import ./outlook
 import ./palette
 import ./panels
 import ./purveyance { ration }
+import ./reeve { Deal, Temper }
 import ./words
 
 // This leaves a town's notes in view on the smallest screen.
@@ -17,6 +18,8 @@ const narrow = 50
 pub fn show(state: App, dialog: Dialog) {
   match dialog {
     :chalking(door, nights) => chalking(state.game, door, nights)
+    :choosing_deal => choosing_deal(state.game)
+    :haggling(deal, offer) => haggling(state.game, deal, offer)
   }
 }
 
@@ -79,4 +82,62 @@ fn stay(tour: Game, leg: outlook.Leg) {
   } else {
     ui.text("It leaves with {words.sacks(leg.wagons_after)} for the next road.", palette.plain)
   }
+}
+
+table manner(temper: Temper) -> Str {
+  :timid    => "He wrings his cap, and might take half."
+  :affable  => "He pours you an ale, and would give a little."
+  :shrewd   => "He eyes your purse, and won't give much."
+  :stubborn => "He folds his arms. His price is his price."
+}
+
+fn request(tour: Game, deal: Deal) -> Text {
+  match deal {
+    :oath => "Swear to keep chalked barns full"
+    :open_pit => "Dig up {words.sacks(tour.sacks_in(deal))}"
+  }
+}
+
+fn reeve_box(tour: Game, keys: [(Str, Str)], children: fn()) {
+  town = tour.world.kingdom.towns[tour.town]
+  box("{town.reeve.name}, reeve of {town.name}", narrow, keys, () => {
+    is_offended = tour.offended.has(tour.town)
+    ui.text(
+      if is_offended {
+        "He's offended, and won't haggle any more."
+      } else {
+        manner(town.reeve.temper)
+      },
+      palette.plain,
+    )
+    if tour.world.is_afraid(tour.town) {
+      ui.text("He has heard the news, so he asks double.", palette.warning)
+    }
+
+    ui.label("")
+    children()
+  })
+}
+
+fn choosing_deal(tour: Game) {
+  reeve_box(tour, [("1-{Deal.all.size}", "ask"), ("Esc", "leave")], () => {
+    for index, deal in Deal.all {
+      if tour.refusal(:offer(deal, 0)) is some(refusal) {
+        ui.label("{index + 1} {refusal.message}", palette.faint)
+      } else {
+        ui.label(
+          "{index + 1} {request(tour, deal).pad_end(33)} {words.crowns(tour.asking_price(deal))}",
+          palette.strong,
+        )
+      }
+    }
+  })
+}
+
+fn haggling(tour: Game, deal: Deal, offer: Size) {
+  reeve_box(tour, [("←→", "crowns"), ("Enter", "offer"), ("Esc", "leave")], () => {
+    ui.label("{request(tour, deal)}? He asks {tour.asking_price(deal)}.", palette.plain)
+    ui.label("◀ Offer {words.crowns(offer)} ▶", palette.strong)
+    ui.label("If he turns you down, you lose a watch.", palette.faint)
+  })
 }

@@ -1,5 +1,6 @@
 import ./game { Game, Order }
 import ./kingdom { Kingdom, Point, Road, RoadKind, Town, TownId, barn_count, town_count }
+import ./reeve { Reeve }
 
 // A kingdom that's easy to reason about. Its towns are in a row along one market road, two leagues
 // apart, and a lane joins town 0 to town 9. Every barn holds 20 sacks, and every town needs 30.
@@ -12,6 +13,7 @@ pub fn high_street() -> Kingdom {
     at: Point { x: (F64(id % 6) + 0.5) / 6.0, y: (F64(id / 6) + 0.5) / 3.0 },
     land: :pasture,
     winter_need: 30,
+    reeve: Reeve { name: "Odo", temper: :affable, lowest_percent: 60 },
   })
 
   Kingdom { towns, roads, capital: 0, harvest: List.filled(barn_count, 20) }

@@ -2,13 +2,16 @@
 import ./calendar { Time }
 import ./court { Mark, Nights }
 import ./kingdom { Door, Kingdom, Road, TownId, barn_at, barns_of, town_of }
+import ./reeve { Deal }
 import ./verdict { Favor, Outcome, most_favor }
 import ./world { Event, World }
 
-// What the officer is busy with. Riding takes a watch for each league, and the others take one.
-pub type Activity = riding(road: Road, leagues_done: Size) | inspecting | waiting
+pub const starting_crowns = 30
 
-pub type Order = ride(TownId) | inspect | chalk(Door, Nights) | wait
+// What the officer is busy with. Riding takes a watch for each league, and the others take one.
+pub type Activity = riding(road: Road, leagues_done: Size) | inspecting | arguing | waiting
+
+pub type Order = ride(TownId) | inspect | chalk(Door, Nights) | offer(Deal, crowns: Size) | wait
 
 pub table Refusal | message: Str {
   tour_is_over    | "The tour is over."
@@ -16,6 +19,10 @@ pub table Refusal | message: Str {
   no_road         | "No road leads straight there."
   already_counted | "You know these barns, and can count them at a glance."
   already_chalked | "That door has your mark on it already."
+  not_inspected   | "The reeve swears that his barns are bare. Inspect them first."
+  already_sworn   | "He has sworn already."
+  nothing_hidden  | "Nothing is hidden here."
+  cannot_pay      | "You don't have that many crowns."
 }
 
 // What the officer last knew of a town's grain.
@@ -29,6 +36,9 @@ pub type Game {
   pub readonly town: TownId,
   pub readonly activity: Activity? = none,
   pub readonly favor: Favor = verdict.starting_favor,
+  pub readonly crowns: Size = starting_crowns,
+  // The towns whose reeves have turned down an offer.
+  pub readonly offended: Set<TownId> = Set(),
   pub readonly counts: Map<TownId, Count> = Map(),
   pub readonly chronicle: List<Entry> = [],
 }
@@ -53,6 +63,10 @@ pub fn Game.refusal(self, order: Order) -> Refusal? {
     :ride(town) if @road_to(town) is none => :no_road
     :inspect if @counts.has(@town) => :already_counted
     :chalk(door, _) if @world.court.is_chalked(barn_at(@town, door)) => :already_chalked
+    :offer(_, _) if not @counts.has(@town) => :not_inspected
+    :offer(:oath, _) if @world.sworn.has(@town) => :already_sworn
+    :offer(:open_pit, _) if @world.grain.hidden_in(@town) == 0 => :nothing_hidden
+    :offer(_, crowns) if crowns > @crowns => :cannot_pay
     else => none
   }
 }
@@ -73,8 +87,39 @@ pub fn Game.begin(edit self, order: Order) {
     :ride(town) => @activity = :riding(@road_to(town) else panic("the road was checked"), 0)
     :inspect => @activity = :inspecting
     :chalk(door, nights) => @world.chalk(Mark { barn: barn_at(@town, door), nights })
+    :offer(deal, crowns) => @haggle(deal, crowns)
     :wait => @activity = :waiting
   }
+}
+
+// The sacks that a deal in this town would move.
+pub fn Game.sacks_in(self, deal: Deal) -> Size {
+  match deal {
+    :oath => 0
+    :open_pit => @world.grain.hidden_in(@town)
+  }
+}
+
+pub fn Game.asking_price(self, deal: Deal) -> Size {
+  reeve.asking_price(deal, @sacks_in(deal), @world.is_afraid(@town))
+}
+
+// An offer that's taken costs only its crowns, and one that's turned down costs only a watch.
+fn Game.haggle(edit self, deal: Deal, crowns: Size) {
+  host = @world.kingdom.towns[@town].reeve
+  if not host.accepts(crowns, @asking_price(deal), @offended.has(@town)) {
+    _ = @offended.add(@town)
+    @activity = :arguing
+    return
+  }
+
+  @crowns -= crowns
+  match deal {
+    :oath => @world.swear_in(@town)
+    :open_pit => @world.open_pit(@town)
+  }
+
+  @count(@town)
 }
 
 pub fn Game.pass_watch(edit self) {
@@ -87,7 +132,7 @@ pub fn Game.pass_watch(edit self) {
     some(:riding(road, done)) if done + 1 < road.leagues => @activity = :riding(road, done + 1)
     some(:riding(road, _)) => @town = road.to
     some(:inspecting) => @count(@town)
-    some(:waiting) | none => {}
+    some(:arguing | :waiting) | none => {}
   }
 
   if @activity is none { @recount(@town) }

@@ -35,3 +35,26 @@ test "an officer who marks nothing is dismissed" {
   expect game.outcome() == :dismissed and calendar.day_of(game.world.now) == 9
   expect game.begin(:wait) fails :tour_is_over
 }
+
+test "a low offer costs a watch, and then only the full price will do" {
+  var game = Game.new(high_street())
+  expect game.begin(:offer(:oath, 5)) fails :not_inspected
+  play(edit game, [:inspect, :offer(:oath, 2), :offer(:oath, 4)])
+  expect game.world.now == 3 and game.crowns == starting_crowns and game.world.sworn.is_empty()
+  expect game.begin(:offer(:oath, starting_crowns + 1)) fails :cannot_pay
+
+  play(edit game, [:offer(:oath, 5)])
+  expect game.world.now == 3 and game.crowns == starting_crowns - 5 and game.world.sworn.has(0)
+  expect game.begin(:offer(:oath, 5)) fails :already_sworn
+}
+
+test "a warned reeve opens his pit, at double the price" {
+  var game = Game.new(high_street())
+  play(edit game, [:ride(1), :chalk(0, 2), :ride(2), :inspect])
+  expect game.begin(:offer(:open_pit, 1)) fails :nothing_hidden
+  while game.world.now < 18 { play(edit game, [:wait]) }
+  expect game.asking_price(:oath) == 10 and game.asking_price(:open_pit) == 6
+
+  play(edit game, [:offer(:open_pit, 4)])
+  expect game.counts.get(2) == Count { at: 18, stored: [20, 20, 20], hidden: 0 }
+}

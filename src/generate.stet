@@ -2,6 +2,7 @@
 import graph
 import random { Rng }
 import ./kingdom { Kingdom, Land, Leagues, Point, Road, RoadKind, Town, TownId, town_count }
+import ./reeve { Reeve, Temper }
 
 // Towns lie near the points of a staggered grid, so that no two roads cross and no names overlap.
 const towns_in_row = [5, 4, 5, 4]
@@ -26,6 +27,11 @@ const name_starts = [
 
 const name_ends = ["by", "ton", "ford", "wick", "ham", "ley", "well", "mere", "stow", "cote", "den"]
 
+const reeve_names = [
+  "Odo", "Wat", "Hamo", "Giles", "Osric", "Drogo", "Piers", "Col", "Ralf", "Simkin", "Hob", "Jory",
+  "Edric", "Baldwin", "Fulk", "Ivo", "Noll", "Tibalt",
+]
+
 // A place on the grid. Columns count in halves, since every other row is shifted by half a column.
 data Plot { half_column: Int, row: Int }
 
@@ -33,11 +39,19 @@ pub fn kingdom_from(seed: Int) -> Kingdom {
   var rng = random.new(seed), towns = List<Town>(), harvest = List<Size>()
   plots = grid()
   names = town_names(edit rng)
+  reeves = appoint_reeves(seed)
   for id, plot in plots {
     land = rng.choice(Land.all) else panic("there are kinds of land")
     barns = barn_sizes.map(((least, most)) => rng.between(least, most) * land.harvest_percent / 100)
     winter_need = barns.sum() * rng.between(least_need_percent, most_need_percent) / 100
-    towns.push(Town { name: names[id], at: place_near(plot, edit rng), land, winter_need })
+    towns.push(Town {
+      name: names[id],
+      at: place_near(plot, edit rng),
+      land,
+      winter_need,
+      reeve: reeves[id],
+    })
+
     for sacks in barns { harvest.push(sacks) }
   }
 
@@ -58,6 +72,15 @@ fn grid() -> List<Plot> {
 fn town_names(edit rng: Rng) -> List<Text> {
   starts = rng.sample(name_starts, town_count)
   starts.map(start => "{start}{name_ends[rng.below(name_ends.size)]}")
+}
+
+fn appoint_reeves(seed: Int) -> List<Reeve> {
+  var rng = random.stream(seed, 1)
+  names = rng.sample(reeve_names, town_count)
+  names.map(name => {
+    temper = rng.choice(Temper.all) else panic("there are tempers")
+    Reeve { name, temper, lowest_percent: rng.between(temper.least_percent, temper.most_percent) }
+  })
 }
 
 fn place_near(plot: Plot, edit rng: Rng) -> Point {

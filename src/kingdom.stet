@@ -1,5 +1,6 @@
 // The parts of the kingdom that never change: its towns, their barns and the roads between them.
 import graph
+import ./reeve { Reeve }
 
 pub const town_count = 18
 pub const barns_per_town = 3
@@ -32,7 +33,7 @@ pub table Land | title: Str      | harvest_percent: Size {
 // Both run from 0 to 1, from the north-west corner.
 pub data Point { x: F64, y: F64 }
 
-pub data Town { name: Text, at: Point, land: Land, winter_need: Size }
+pub data Town { name: Text, at: Point, land: Land, winter_need: Size, reeve: Reeve }
 
 pub type Leagues = Int where 2 <= it <= 3
 

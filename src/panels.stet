@@ -30,6 +30,8 @@ pub fn town_notes(tour: Game, id: TownId) {
   }
 
   winter_row(tour, id)
+  oath = if tour.world.sworn.has(id) { "sworn" } else { town.reeve.temper.name }
+  ui.label(if tour.counts.has(id) { "Reeve {town.reeve.name}, {oath}" } else { "" }, palette.plain)
   ui.label("")
   roads(tour, id, :market, "Market", palette.market_road)
   roads(tour, id, :lane, "Lane", palette.lane)

@@ -8,6 +8,7 @@ import ./map_view
 import ./palette
 import ./panels
 import ./verdict
+import ./words
 
 const least_columns = 80
 const least_rows = 24
@@ -22,6 +23,7 @@ const keys = [
   ("Enter", "ride"),
   ("i", "inspect"),
   ("1-3", "chalk"),
+  ("b", "bargain"),
   ("Space", "wait"),
   ("q", "quit"),
 ]
@@ -86,6 +88,7 @@ fn header(tour: Game) {
     }
 
     ui.spacer()
+    ui.label(words.crowns(tour.crowns), palette.gold)
     ui.label(
       "Favor {"♥".repeat(tour.favor)}{"·".repeat(verdict.most_favor - tour.favor)}",
       palette.royal,

@@ -75,3 +75,14 @@ test "a door can be chalked unseen" {
   var player = Player.new()
   expect player.type_keys("3").contains("You haven't looked behind this door.")
 }
+
+test "bargaining with a reeve" {
+  var player = Player.new()
+  expect player.type_keys("b").contains("Inspect them first.")
+  expect player.type_keys("ib").contains("2 Nothing is hidden here.")
+  expect player.type_keys("21+").contains("◀ Offer 5 crowns ▶")
+  expect player.type_keys("------\r").contains("takes offense")
+
+  screen = player.type_keys("b1\r")
+  expect screen.contains("pockets 5 crowns") and screen.contains(", sworn")
+}

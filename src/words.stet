@@ -8,6 +8,7 @@ pub const barn_names = ["tithe barn", "mill", "inn"]
 
 pub fn sacks(count: Int) -> Text { count.with_noun("sack", "sacks") }
 pub fn nights(count: Int) -> Text { count.with_noun("night", "nights") }
+pub fn crowns(count: Int) -> Text { count.with_noun("crown", "crowns") }
 pub fn watches(count: Int) -> Text { count.with_noun("watch", "watches") }
 
 // Returns the day of something that happened as time reached `at`, and so in the watch before.

@@ -3,7 +3,7 @@
 import ./calendar { Time }
 import ./court { Court, Mark, Night }
 import ./grain { Grain }
-import ./kingdom { BarnId, Kingdom, TownId, barn_count, town_count, town_of }
+import ./kingdom { BarnId, Kingdom, TownId, barn_count, barns_of, town_count, town_of }
 import ./news { News }
 import ./purveyance { Haul, ration, wagon_room }
 
@@ -57,6 +57,10 @@ pub fn World.is_afraid(self, town: TownId) -> Bool { @news.is_afraid(town, @now)
 pub fn World.chalk(edit self, mark: Mark) { @court.add_mark(mark) }
 
 pub fn World.swear_in(edit self, town: TownId) { _ = @sworn.add(town) }
+
+pub fn World.open_pit(edit self, town: TownId) {
+  for barn in barns_of(town) { @grain.dig_up(barn, @grain.hidden[barn]) }
+}
 
 pub fn World.pass_watch(edit self) -> List<Event> {
   claim @now == old @now + 1

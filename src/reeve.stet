@@ -1,0 +1,42 @@
+// A town's reeve, and what he can be paid to do.
+
+// A reeve's temper hints at the lowest offer that he'll take, as a percentage of what he asks.
+pub table Temper | least_percent: Size | most_percent: Size {
+  timid          | 30                  | 55
+  affable        | 50                  | 75
+  shrewd         | 65                  | 90
+  stubborn       | 85                  | 100
+}
+
+pub type Percent = Int where 0 <= it <= 100
+
+pub data Reeve { name: Text, temper: Temper, lowest_percent: Percent }
+
+// An oath keeps the chalked barns full, and opening the pit puts all that's hidden back.
+pub type Deal = oath | open_pit
+
+const oath_price = 5
+const pit_sacks_per_crown = 5
+
+// Everything costs double once the town has been warned.
+pub fn asking_price(deal: Deal, sacks: Size, is_afraid: Bool) -> Size {
+  price = match deal {
+    :oath => oath_price
+    :open_pit => sacks.ceil_div(pit_sacks_per_crown)
+  }
+
+  if is_afraid { 2 * price } else { price }
+}
+
+// A reeve who has turned down one offer won't haggle again.
+pub fn Reeve.accepts(self, offer: Size, asked: Size, is_offended: Bool) -> Bool {
+  claim if offer >= asked { result }
+
+  offer * 100 >= asked * if is_offended { 100 } else { @lowest_percent }
+}
+
+test "a reeve takes his lowest price exactly, until he's offended" {
+  reeve = Reeve { name: "Odo", temper: :affable, lowest_percent: 60 }
+  expect reeve.accepts(6, 10, false) and not reeve.accepts(5, 10, false)
+  expect reeve.accepts(10, 10, true) and not reeve.accepts(9, 10, true)
+}
