@@ -9,7 +9,11 @@ import ./purveyance { ration }
 import ./reeve { Deal }
 import ./words
 
-pub type Dialog = chalking(Door, Nights) | choosing_deal | haggling(Deal, offer: Size)
+pub type Dialog =
+  | chalking(Door, Nights)
+  | choosing_deal
+  | haggling(Deal, offer: Size)
+  | unloading(sacks: Size)
 
 pub type App {
   pub readonly seed: Int,
@@ -42,6 +46,7 @@ pub fn App.press(edit self, key: Key) {
     some(:chalking(door, nights)) => @press_chalking(key, door, nights)
     some(:choosing_deal) => @press_choosing_deal(key)
     some(:haggling(deal, offer)) => @press_haggling(key, deal, offer)
+    some(:unloading(sacks)) => @press_unloading(key, sacks)
   }
 }
 
@@ -79,6 +84,7 @@ fn App.press_on_map(edit self, key: Key) {
     :char(' ') => @order(:wait)
     :char('i') => @order_here(:inspect)
     :char('b') => @start_bargaining()
+    :char('u') => @start_unloading()
     :char('q') => @has_quit = true
     :char(letter) => @look_up(letter)
     else => {}
@@ -181,5 +187,19 @@ fn App.press_haggling(edit self, key: Key, deal: Deal, offer: Size) {
     "{name} takes offense, and argues for a whole watch. It's his full price now."
   } else {
     "{name} pockets {words.crowns(offer)}, and shakes your hand."
+  }
+}
+
+fn App.start_unloading(edit self) {
+  @cursor = @game.town
+  if @is_allowed(:unload(0, 1)) { @dialog = :unloading(@game.world.grain.on_mules) }
+}
+
+fn App.press_unloading(edit self, key: Key, sacks: Size) {
+  if door_for(key) is some(door) {
+    @dialog = none
+    @order(:unload(door, sacks))
+  } else {
+    @dialog = :unloading((sacks + adjustment(key)).clamp(1, @game.world.grain.on_mules))
   }
 }

@@ -20,6 +20,7 @@ pub fn show(state: App, dialog: Dialog) {
     :chalking(door, nights) => chalking(state.game, door, nights)
     :choosing_deal => choosing_deal(state.game)
     :haggling(deal, offer) => haggling(state.game, deal, offer)
+    :unloading(sacks) => unloading(sacks)
   }
 }
 
@@ -95,6 +96,7 @@ fn request(tour: Game, deal: Deal) -> Text {
   match deal {
     :oath => "Swear to keep chalked barns full"
     :open_pit => "Dig up {words.sacks(tour.sacks_in(deal))}"
+    :buy_grain => "Sell you {words.sacks(tour.sacks_in(deal))}"
   }
 }
 
@@ -140,4 +142,19 @@ fn haggling(tour: Game, deal: Deal, offer: Size) {
     ui.label("◀ Offer {words.crowns(offer)} ▶", palette.strong)
     ui.label("If he turns you down, you lose a watch.", palette.faint)
   })
+}
+
+fn unloading(sacks: Size) {
+  box(
+    "Unload the mules",
+    narrow,
+    [("←→", "sacks"), ("1-3", "into that barn"), ("Esc", "keep")],
+    () => {
+      ui.label("◀ {words.sacks(sacks)} ▶", palette.strong)
+      ui.text(
+        "Behind a chalked door, they go to the court. In any other barn, they're for the winter.",
+        palette.plain,
+      )
+    },
+  )
 }

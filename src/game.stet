@@ -2,27 +2,38 @@
 import ./calendar { Time }
 import ./court { Mark, Nights }
 import ./kingdom { Door, Kingdom, Road, TownId, barn_at, barns_of, town_of }
+import ./purveyance { Haul }
 import ./reeve { Deal }
 import ./verdict { Favor, Outcome, most_favor }
 import ./world { Event, World }
 
 pub const starting_crowns = 30
+pub const mule_room = 10
 
 // What the officer is busy with. Riding takes a watch for each league, and the others take one.
 pub type Activity = riding(road: Road, leagues_done: Size) | inspecting | arguing | waiting
 
-pub type Order = ride(TownId) | inspect | chalk(Door, Nights) | offer(Deal, crowns: Size) | wait
+pub type Order =
+  | ride(TownId)
+  | inspect
+  | chalk(Door, Nights)
+  | offer(Deal, crowns: Size)
+  | unload(Door, sacks: Size)
+  | wait
 
-pub table Refusal | message: Str {
-  tour_is_over    | "The tour is over."
-  busy            | "You're in the middle of something."
-  no_road         | "No road leads straight there."
-  already_counted | "You know these barns, and can count them at a glance."
-  already_chalked | "That door has your mark on it already."
-  not_inspected   | "The reeve swears that his barns are bare. Inspect them first."
-  already_sworn   | "He has sworn already."
-  nothing_hidden  | "Nothing is hidden here."
-  cannot_pay      | "You don't have that many crowns."
+pub table Refusal  | message: Str {
+  tour_is_over     | "The tour is over."
+  busy             | "You're in the middle of something."
+  no_road          | "No road leads straight there."
+  already_counted  | "You know these barns, and can count them at a glance."
+  already_chalked  | "That door has your mark on it already."
+  not_inspected    | "The reeve swears that his barns are bare. Inspect them first."
+  already_sworn    | "He has sworn already."
+  nothing_hidden   | "Nothing is hidden here."
+  mules_are_full   | "Your mules can carry no more."
+  nothing_to_spare | "He has no grain to spare."
+  not_on_mules     | "There isn't enough on your mules. A reeve may sell you grain."
+  cannot_pay       | "You don't have that many crowns."
 }
 
 // What the officer last knew of a town's grain.
@@ -66,6 +77,9 @@ pub fn Game.refusal(self, order: Order) -> Refusal? {
     :offer(_, _) if not @counts.has(@town) => :not_inspected
     :offer(:oath, _) if @world.sworn.has(@town) => :already_sworn
     :offer(:open_pit, _) if @world.grain.hidden_in(@town) == 0 => :nothing_hidden
+    :offer(:buy_grain, _) if @world.grain.on_mules == mule_room => :mules_are_full
+    :offer(:buy_grain, _) if @lot_for_sale() is none => :nothing_to_spare
+    :unload(_, sacks) if sacks > @world.grain.on_mules => :not_on_mules
     :offer(_, crowns) if crowns > @crowns => :cannot_pay
     else => none
   }
@@ -88,8 +102,22 @@ pub fn Game.begin(edit self, order: Order) {
     :inspect => @activity = :inspecting
     :chalk(door, nights) => @world.chalk(Mark { barn: barn_at(@town, door), nights })
     :offer(deal, crowns) => @haggle(deal, crowns)
+    :unload(door, sacks) => @world.unload_mules(barn_at(@town, door), sacks)
     :wait => @activity = :waiting
   }
+
+  @recount(@town)
+}
+
+// A reeve sells from his fullest unchalked barn, and only what his town can do without.
+fn Game.lot_for_sale(self) -> Haul? {
+  grain = @world.grain
+  unchalked = barns_of(@town).filter(barn => not @world.court.is_chalked(barn))
+  kept = unchalked.sum(barn => grain.stored[barn]) + grain.hidden_in(@town)
+  spare = kept - @world.kingdom.towns[@town].winter_need
+  barn = try unchalked.max_by(barn => grain.stored[barn])
+  sacks = min(min(spare, grain.stored[barn]), mule_room - grain.on_mules)
+  if sacks > 0 { Haul { barn, sacks } } else { none }
 }
 
 // The sacks that a deal in this town would move.
@@ -97,6 +125,7 @@ pub fn Game.sacks_in(self, deal: Deal) -> Size {
   match deal {
     :oath => 0
     :open_pit => @world.grain.hidden_in(@town)
+    :buy_grain => @lot_for_sale()?.sacks else 0
   }
 }
 
@@ -117,9 +146,11 @@ fn Game.haggle(edit self, deal: Deal, crowns: Size) {
   match deal {
     :oath => @world.swear_in(@town)
     :open_pit => @world.open_pit(@town)
+    :buy_grain => {
+      lot = @lot_for_sale() else panic("the order was checked")
+      @world.load_mules(lot.barn, lot.sacks)
+    }
   }
-
-  @count(@town)
 }
 
 pub fn Game.pass_watch(edit self) {

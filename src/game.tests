@@ -58,3 +58,23 @@ test "a warned reeve opens his pit, at double the price" {
   play(edit game, [:offer(:open_pit, 4)])
   expect game.counts.get(2) == Count { at: 18, stored: [20, 20, 20], hidden: 0 }
 }
+
+test "mules take spare grain to a town that needs it" {
+  var game = Game.new(high_street())
+  play(edit game, [:inspect, :offer(:buy_grain, 5)])
+  expect game.world.grain.on_mules == 10 and game.world.grain.stored_in(0) == 50
+  expect game.begin(:offer(:buy_grain, 5)) fails :mules_are_full
+
+  play(edit game, [:ride(1), :inspect, :unload(2, 7)])
+  expect game.counts.get(1)?.stored == [20, 20, 27]
+  expect game.begin(:unload(2, 4)) fails :not_on_mules
+}
+
+test "a reeve won't sell his town's winter, or what's behind a chalked door" {
+  var realm = high_street()
+  realm.towns[0].winter_need = 37
+  var game = Game.new(realm)
+  play(edit game, [:inspect, :chalk(0, 2), :offer(:buy_grain, 2)])
+  expect game.counts.get(0)?.stored == [20, 17, 20]
+  expect game.begin(:offer(:buy_grain, 5)) fails :nothing_to_spare
+}

@@ -12,17 +12,20 @@ pub type Percent = Int where 0 <= it <= 100
 
 pub data Reeve { name: Text, temper: Temper, lowest_percent: Percent }
 
-// An oath keeps the chalked barns full, and opening the pit puts all that's hidden back.
-pub type Deal = oath | open_pit
+// An oath keeps the chalked barns full, and opening the pit puts all that's hidden back. Grain
+// that's bought goes on the officer's mules.
+pub type Deal = oath | open_pit | buy_grain
 
 const oath_price = 5
 const pit_sacks_per_crown = 5
+const sale_sacks_per_crown = 2
 
 // Everything costs double once the town has been warned.
 pub fn asking_price(deal: Deal, sacks: Size, is_afraid: Bool) -> Size {
   price = match deal {
     :oath => oath_price
     :open_pit => sacks.ceil_div(pit_sacks_per_crown)
+    :buy_grain => sacks.ceil_div(sale_sacks_per_crown)
   }
 
   if is_afraid { 2 * price } else { price }

@@ -24,6 +24,7 @@ const keys = [
   ("i", "inspect"),
   ("1-3", "chalk"),
   ("b", "bargain"),
+  ("u", "unload"),
   ("Space", "wait"),
   ("q", "quit"),
 ]
@@ -88,6 +89,7 @@ fn header(tour: Game) {
     }
 
     ui.spacer()
+    ui.label("Mules {tour.world.grain.on_mules}/{game.mule_room}", palette.plain)
     ui.label(words.crowns(tour.crowns), palette.gold)
     ui.label(
       "Favor {"♥".repeat(tour.favor)}{"·".repeat(verdict.most_favor - tour.favor)}",

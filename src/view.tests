@@ -86,3 +86,11 @@ test "bargaining with a reeve" {
   screen = player.type_keys("b1\r")
   expect screen.contains("pockets 5 crowns") and screen.contains(", sworn")
 }
+
+test "grain can be bought, and unloaded into another barn" {
+  var player = Player.new()
+  expect player.type_keys("u").contains("There isn't enough on your mules.")
+  expect player.type_keys("ib3\r").contains("Mules 10/10")
+  screen = player.type_keys("u---3")
+  expect screen.contains("Mules 3/10") and screen.contains("3 inn        17")
+}

@@ -62,6 +62,9 @@ pub fn World.open_pit(edit self, town: TownId) {
   for barn in barns_of(town) { @grain.dig_up(barn, @grain.hidden[barn]) }
 }
 
+pub fn World.load_mules(edit self, barn: BarnId, sacks: Size) { @grain.load_mules(barn, sacks) }
+pub fn World.unload_mules(edit self, barn: BarnId, sacks: Size) { @grain.unload_mules(barn, sacks) }
+
 pub fn World.pass_watch(edit self) -> List<Event> {
   claim @now == old @now + 1
 
