@@ -8,6 +8,7 @@ import ./verdict { Favor, Outcome, most_favor }
 import ./world { Event, World }
 
 pub const starting_crowns = 30
+pub const sight_reward = 5
 pub const mule_room = 10
 
 // What the officer is busy with. Riding takes a watch for each league, and the others take one.
@@ -177,6 +178,7 @@ pub fn Game.finish_activity(edit self) {
 fn Game.record(edit self, event: Event) {
   @chronicle.push(Entry { at: @world.now, event })
   if event is :moved_in(mark, _, _) { @recount(town_of(mark.barn)) }
+  if event is :saw_sight(_, _) { @crowns += sight_reward }
   if event is :foraged(haul) { @recount(town_of(haul.barn)) }
 }
 

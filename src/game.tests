@@ -78,3 +78,13 @@ test "a reeve won't sell his town's winter, or what's behind a chalked door" {
   expect game.counts.get(0)?.stored == [20, 17, 20]
   expect game.begin(:offer(:buy_grain, 5)) fails :nothing_to_spare
 }
+
+test "a sight pleases the Queen when she first lodges there, and only then" {
+  var realm = high_street()
+  for town in [1, 2] { realm.towns[town].sight = :maze }
+  var game = Game.new(realm)
+  play(edit game, [:ride(1), :ride(2), :chalk(0, 1), :chalk(1, 1)])
+  while game.world.court.reached < 2 { play(edit game, [:wait]) }
+  expect game.favor == verdict.starting_favor + 2 and game.crowns == starting_crowns + sight_reward
+  expect game.world.unseen_sight(1) == :maze and game.world.unseen_sight(2) is none
+}

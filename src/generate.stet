@@ -1,7 +1,7 @@
 // Makes a kingdom from a seed.
 import graph
 import random { Rng }
-import ./kingdom { Kingdom, Land, Leagues, Point, Road, RoadKind, Town, TownId, town_count }
+import ./kingdom { Kingdom, Land, Leagues, Point, Road, RoadKind, Sight, Town, TownId, town_count }
 import ./reeve { Reeve, Temper }
 
 // Towns lie near the points of a staggered grid, so that no two roads cross and no names overlap.
@@ -56,7 +56,10 @@ pub fn kingdom_from(seed: Int) -> Kingdom {
   }
 
   roads = lay_roads(plots, towns, edit rng)
-  Kingdom { towns, roads, capital: rng.below(town_count), harvest }
+  capital = rng.below(town_count)
+  elsewhere = List.filled_by(town_count, id => id).filter(id => id != capital)
+  for index, id in rng.sample(elsewhere, Sight.all.size) { towns[id].sight = Sight.all[index] }
+  Kingdom { towns, roads, capital, harvest }
 }
 
 fn grid() -> List<Plot> {

@@ -33,7 +33,22 @@ pub table Land | title: Str      | harvest_percent: Size {
 // Both run from 0 to 1, from the north-west corner.
 pub data Point { x: F64, y: F64 }
 
-pub data Town { name: Text, at: Point, land: Land, winter_need: Size, reeve: Reeve }
+// Something that the Queen would like to see.
+pub table Sight | title: Str {
+  shrine        | "a saint's elbow"
+  maze          | "a hedge maze"
+  bear          | "a dancing bear"
+  spring        | "a hot spring"
+}
+
+pub data Town {
+  name: Text,
+  at: Point,
+  land: Land,
+  winter_need: Size,
+  reeve: Reeve,
+  sight: Sight? = none,
+}
 
 pub type Leagues = Int where 2 <= it <= 3
 

@@ -28,7 +28,12 @@ fn draw_town(edit map: Atlas, tour: Game, id: TownId, is_selected: Bool) {
     palette.unknown
   }
 
-  map.put_at(town.at, "⌂", style)
+  if tour.world.unseen_sight(id) is none {
+    map.put_at(town.at, "⌂", style)
+  } else {
+    map.put_at(town.at, "★", palette.gold)
+  }
+
   map.put_label(town.at, town.name, Style { ..style, reverse: is_selected })
 
   // A marked town shows its place in the court's queue.

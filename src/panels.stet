@@ -20,7 +20,7 @@ pub fn town_notes(tour: Game, id: TownId) {
 
   ui.label(distance(tour, id), palette.rider)
   mood(tour, id)
-  ui.label("")
+  ui.label(tour.world.unseen_sight(id).map(sight => "★ Has {sight.title}") else "", palette.gold)
   for door in 0..barns_per_town { barn_row(tour, id, door) }
   if tour.counts.get(id) is some(count) {
     age = if count.at == tour.world.now { "" } else { "as of day {calendar.day_of(count.at)}" }

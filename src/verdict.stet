@@ -13,6 +13,7 @@ pub fn favor_change(event: Event) -> Int {
     :moved_in(_, _, shortfall) => if shortfall > 0 { -1 } else { 0 }
     :wagons_ran_out | :slept_unlodged => -1
     :went_hungry => -2
+    :saw_sight(_, _) => 2
     :warned(_, _) | :foraged(_) | :feasted(_) => 0
   }
 }

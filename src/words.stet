@@ -1,5 +1,6 @@
 // The wording that several parts of the screen share, and the sentences of the chronicle.
 import ./calendar { Time }
+import ./game
 import ./kingdom { BarnId, Kingdom, door_of, town_of }
 import ./verdict
 import ./world { Event }
@@ -26,6 +27,8 @@ pub fn describe(realm: Kingdom, event: Event) -> Text {
       "The court descends on {barn_title(realm, mark.barn)}, and takes {sacks(found)}."
     :moved_in(mark, _, shortfall) =>
       "{barn_title(realm, mark.barn)} is {sacks(shortfall)} short of your tally."
+    :saw_sight(_, sight) =>
+      "The Queen adores {sight.title}, and tips you {crowns(game.sight_reward)}."
     :wagons_ran_out => "The wagons are bare at dinner time."
     :foraged(haul) => "Foragers strip {barn_title(realm, haul.barn)} of {sacks(haul.sacks)}."
     :feasted(eaten) => "The wagons can't take it all, so a farewell feast eats {sacks(eaten)}."

@@ -3,7 +3,7 @@
 import ./calendar { Time }
 import ./court { Court, Mark, Night }
 import ./grain { Grain }
-import ./kingdom { BarnId, Kingdom, TownId, barn_count, barns_of, town_count, town_of }
+import ./kingdom { BarnId, Kingdom, Sight, TownId, barn_count, barns_of, town_count, town_of }
 import ./news { News }
 import ./purveyance { Haul, ration, wagon_room }
 
@@ -14,6 +14,7 @@ pub const provisions = palace_nights * ration + wagon_room
 pub type Event =
   | warned(town: TownId, about: TownId)
   | moved_in(mark: Mark, found: Size, shortfall: Size)
+  | saw_sight(town: TownId, sight: Sight)
   | wagons_ran_out
   | foraged(Haul)
   | feasted(sacks: Size)
@@ -28,6 +29,8 @@ pub type World {
   pub readonly court: Court,
   // The towns whose reeves have sworn that nothing will be taken from behind a chalked door.
   pub readonly sworn: Set<TownId> = Set(),
+  // The towns that the court has lodged in.
+  pub readonly hosts: Set<TownId> = Set(),
 }
   // A village hides food only after a warning has traveled there, on the kingdom's own roads.
   claim hides_only_if_warned(@grain, @news, @now)
@@ -53,6 +56,10 @@ pub fn World.new(take realm: Kingdom) -> World {
 }
 
 pub fn World.is_afraid(self, town: TownId) -> Bool { @news.is_afraid(town, @now) }
+
+pub fn World.unseen_sight(self, town: TownId) -> Sight? {
+  if @hosts.has(town) { none } else { @kingdom.towns[town].sight }
+}
 
 pub fn World.chalk(edit self, mark: Mark) { @court.add_mark(mark) }
 
@@ -123,6 +130,9 @@ fn World.move_in(edit self, mark: Mark) -> List<Event> {
   @spread_word([Haul { barn: mark.barn, sacks: supply.found }] + supply.foraged)
   var events: List<Event> = [:moved_in(mark, supply.found, supply.shortfall)]
   for haul in supply.foraged { events.push(:foraged(haul)) }
+  town = town_of(mark.barn)
+  if @unseen_sight(town) is some(sight) { events.push(:saw_sight(town, sight)) }
+  _ = @hosts.add(town)
   events
 }
 
