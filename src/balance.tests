@@ -1,0 +1,126 @@
+// Whole tours, played by simple officers who know only what the screen shows. These keep the game
+// winnable with care, and lost without it.
+import random { Rng }
+import ./calendar
+import ./court { most_nights }
+import ./fixtures { play }
+import ./game { Game, Order }
+import ./generate
+import ./kingdom { TownId, barns_of, barns_per_town, town_count, town_of }
+import ./outlook
+import ./purveyance { ration }
+import ./verdict { Outcome }
+
+const kingdoms_tried = 40
+
+// Returns the longest stay here that should harm nobody, and leave a dinner for the road.
+fn safe_mark(tour: Game) -> Order? {
+  var best: Order? = none, most_found = 0
+  for door in 0..barns_per_town {
+    if tour.refusal(:chalk(door, 1)) is not none { continue }
+    for nights in reverse 1..=most_nights {
+      trial = outlook.with_mark(tour, door, nights)
+      leg = outlook.last_leg(trial)
+      store = outlook.winter_store(trial, tour.town) else return none
+      is_safe = leg.barn_shortfall == 0
+        and leg.wagons_after >= ration
+        and store >= tour.world.kingdom.towns[tour.town].winter_need
+
+      if is_safe and leg.found > most_found {
+        (best, most_found) = (:chalk(door, nights), leg.found)
+      }
+    }
+  }
+
+  best
+}
+
+// Picks an untried town near the last mark, and favors those down a lane.
+fn next_town(tour: Game, tried: Set<TownId>, edit rng: Rng) -> TownId? {
+  realm = tour.world.kingdom
+  last = tour.world.court.marks.last().map(mark => town_of(mark.barn)) else realm.capital
+  untried = List.filled_by(town_count, town => town).filter(town => not tried.has(town))
+  whims = List.filled_by(town_count, _ => rng.below(3))
+  untried.min_by(town => {
+    route = realm.route(last, town, court.march_time)
+    (route.size, whims[town] - route.count(road => road.kind is :lane))
+  })
+}
+
+fn ride_to(edit tour: Game, town: TownId) {
+  for road in tour.world.kingdom.route(tour.town, town, road => road.leagues) {
+    try_to(edit tour, :ride(road.to))
+  }
+}
+
+fn try_to(edit tour: Game, order: Order) {
+  if tour.refusal(order) is none { play(edit tour, [order]) }
+}
+
+type Officer = careful | greedy
+
+// Pays for an oath where the warning would otherwise take much of a barn.
+fn chalk_carefully(edit tour: Game) {
+  if tour.refusal(:chalk(0, 1)) is none
+      and outlook.last_leg(outlook.with_mark(tour, 0, 1)).spirited_away >= 6 {
+    try_to(edit tour, :offer(:oath, tour.asking_price(:oath)))
+  }
+
+  for _ in 0..barns_per_town {
+    if outlook.forecast(tour).ends >= calendar.winter { return }
+    play(edit tour, [safe_mark(tour) else return])
+  }
+}
+
+fn chalk_greedily(edit tour: Game) {
+  for door, barn in barns_of(tour.town) {
+    try_to(
+      edit tour,
+      :chalk(door, (tour.world.grain.stored[barn] / ration - 1).clamp(1, most_nights)),
+    )
+  }
+}
+
+fn play_tour(seed: Int, officer: Officer, attempt: Int = 0) -> Game {
+  var rng = random.new(attempt)
+  var tour = Game.new(generate.kingdom_from(seed)), tried = Set<TownId>()
+  while tour.outcome() is none and outlook.forecast(tour).ends < calendar.winter {
+    town = next_town(tour, tried, edit rng) else break
+    _ = tried.add(town)
+    ride_to(edit tour, town)
+    try_to(edit tour, :inspect)
+    match officer {
+      :careful => chalk_carefully(edit tour)
+      :greedy => chalk_greedily(edit tour)
+    }
+  }
+
+  while tour.outcome() is none { play(edit tour, [:wait]) }
+  tour
+}
+
+fn wins(seed: Int, officer: Officer, attempt: Int = 0) -> Bool {
+  play_tour(seed, officer, attempt).outcome() == some(Outcome.all_fed)
+}
+
+fn first_try_wins(officer: Officer) -> Int {
+  List.filled_by(kingdoms_tried, seed => seed).count(seed => wins(seed, officer))
+}
+
+test "greed never pays, and care alone doesn't always" {
+  expect first_try_wins(:greedy) == 0
+  expect kingdoms_tried / 10 <= first_try_wins(:careful) <= kingdoms_tried * 3 / 4
+}
+
+test "a careful officer can win each of these kingdoms by some route" {
+  set_time_limit(120s)
+  for seed in 0..kingdoms_tried {
+    expect List.filled_by(300, attempt => attempt).any(attempt => wins(seed, :careful, attempt))
+  }
+}
+
+test "a kingdom can spare more than the court's dinners" (seed: Int) {
+  realm = generate.kingdom_from(seed)
+  expect realm.harvest.sum() - realm.towns.sum(town => town.winter_need)
+    > calendar.tour_days * ration
+}
