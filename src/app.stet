@@ -10,6 +10,8 @@ import ./reeve { Deal }
 import ./words
 
 pub type Dialog =
+  | briefing
+  | quitting
   | chalking(Door, Nights)
   | choosing_deal
   | haggling(Deal, offer: Size)
@@ -20,7 +22,7 @@ pub type App {
   pub readonly game: Game,
   // The town that the player is looking at.
   pub readonly cursor: TownId,
-  pub readonly dialog: Dialog? = none,
+  pub readonly dialog: Dialog? = :briefing,
   // The reply to the last key, if it needed one.
   pub readonly notice: Text = "",
   pub readonly has_quit: Bool = false,
@@ -38,15 +40,31 @@ pub fn App.animate(edit self) {
 
 // A key skips the rest of an animation, so typing ahead plays the same game as waiting does.
 pub fn App.press(edit self, key: Key) {
+  was_over = @game.outcome() is not none
   @game.finish_activity()
   @notice.clear()
+  if was_over { return @press_at_end(key) }
+
+  // This key was meant for the map, and mustn't close the last page before it's been read.
+  if @game.outcome() is not none { return }
   match @dialog {
     none => @press_on_map(key)
     some(_) if key is :escape => @dialog = none
+    some(:briefing) => @dialog = none
+    some(:quitting) => (@dialog, @has_quit) = (none, key is :char('y'))
     some(:chalking(door, nights)) => @press_chalking(key, door, nights)
     some(:choosing_deal) => @press_choosing_deal(key)
     some(:haggling(deal, offer)) => @press_haggling(key, deal, offer)
     some(:unloading(sacks)) => @press_unloading(key, sacks)
+  }
+}
+
+fn App.press_at_end(edit self, key: Key) {
+  match key {
+    :char('r') => self = App { ..App.new(@seed), dialog: none }
+    :char('n') => self = App { ..App.new(@seed +% 1), dialog: none }
+    :char('q') => @has_quit = true
+    else => {}
   }
 }
 
@@ -85,7 +103,8 @@ fn App.press_on_map(edit self, key: Key) {
     :char('i') => @order_here(:inspect)
     :char('b') => @start_bargaining()
     :char('u') => @start_unloading()
-    :char('q') => @has_quit = true
+    :char('?') => @dialog = :briefing
+    :char('q') => @dialog = :quitting
     :char(letter) => @look_up(letter)
     else => {}
   }

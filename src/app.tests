@@ -12,6 +12,7 @@ test "the arrow keys can reach every town" (seed: Int) {
 
 test "Enter rides toward the cursor, a road at a time" {
   var app = App.new(7)
+  app.press(:escape)
   goal: TownId = each(0, 17)
   route = app.game.world.kingdom.route(app.game.town, goal, road => road.leagues)
   app.press(:char(Char(app.game.world.kingdom.towns[goal].name[0])))

@@ -1,11 +1,12 @@
 // The boxes that open over the map.
 import extra/term_ui as ui
-import ./app { App, Dialog }
+import ./app { App }
 import ./calendar
 import ./court { Nights }
 import ./game { Game }
 import ./kingdom { Door, barn_at }
 import ./outlook
+import ./pages
 import ./palette
 import ./panels
 import ./purveyance { ration }
@@ -14,9 +15,21 @@ import ./words
 
 // This leaves a town's notes in view on the smallest screen.
 const narrow = 50
+const wide = 80
+const medium = 66
 
-pub fn show(state: App, dialog: Dialog) {
+pub fn show(state: App) {
+  if state.game.outcome() is some(outcome) {
+    keys = [("r", "try this kingdom again"), ("n", "next kingdom"), ("q", "quit")]
+    return box(pages.title(outcome), medium, keys, () => pages.reckoning(state.game, outcome))
+  }
+
+  dialog = state.dialog else return
   match dialog {
+    :briefing => box("Ahead of the Queen", wide, [("Any key", "to horse!")], pages.briefing)
+    :quitting => box("Resign your post?", narrow, [("y", "quit"), ("Esc", "ride on")], () => {
+      ui.label("The tour won't be saved.", palette.plain)
+    })
     :chalking(door, nights) => chalking(state.game, door, nights)
     :choosing_deal => choosing_deal(state.game)
     :haggling(deal, offer) => haggling(state.game, deal, offer)

@@ -22,8 +22,9 @@ pub const lane = Style { ..plain, color: :numbered(110) }
 pub fn key_line(keys: [(Str, Str)]) {
   var runs = List<Run>()
   for (key, meaning) in keys {
-    runs.push(Run { text: " {key}", style: rider })
-    runs.push(Run { text: " {meaning} ", style: faint })
+    gap = if runs.is_empty() { " " } else { "  " }
+    runs.push(Run { text: "{gap}{key}", style: rider })
+    runs.push(Run { text: " {meaning}", style: faint })
   }
 
   ui.styled_text(runs, wraps: false)

@@ -18,16 +18,20 @@ const chronicle_rows = 3
 // How long each watch is shown for while the officer is busy.
 const watch_time = 250ms
 
+// The arrow keys are left to the briefing, since there's no room for them here.
 const keys = [
-  ("←↑↓→", "look"),
   ("Enter", "ride"),
   ("i", "inspect"),
   ("1-3", "chalk"),
-  ("b", "bargain"),
+  ("b", "reeve"),
   ("u", "unload"),
   ("Space", "wait"),
+  ("?", "help"),
   ("q", "quit"),
 ]
+
+const first_steps = "Pick a town with the arrow keys, ride there, and inspect its barns. "
+  + "Then chalk a door that it can spare, before the court leaves the palace."
 
 pub fn show(edit state: App) {
   ui.intercept_keys(event => {
@@ -44,14 +48,14 @@ pub fn show(edit state: App) {
       ui.text("Please make this window at least {least_columns} by {least_rows}.")
     } else {
       board(state)
-      if state.dialog is some(dialog) { dialogs.show(state, dialog) }
+      dialogs.show(state)
     }
   })
 }
 
 fn board(state: App) {
   ui.column(height: :fill, style: palette.plain, () => {
-    header(state.game)
+    header(state.seed, state.game)
     ui.row(height: :fill, () => {
       ui.canvas((edit frame) => map_view.draw(edit frame, state.game, state.cursor))
       ui.column(
@@ -63,6 +67,7 @@ fn board(state: App) {
 
     ui.column(height: :fixed(2 + chronicle_rows), padding: (1, 0), () => {
       panels.court_rows(state.game)
+      if state.game.chronicle.is_empty() { ui.text(first_steps, palette.faint) }
       for entry in state.game.chronicle.last_items(chronicle_rows) {
         panels.chronicle_row(state.game, entry)
       }
@@ -76,7 +81,7 @@ fn board(state: App) {
   })
 }
 
-fn header(tour: Game) {
+fn header(seed: Int, tour: Game) {
   now = tour.world.now
   ui.row(gap: 3, padding: (1, 0), () => {
     if now < calendar.winter {
@@ -88,7 +93,7 @@ fn header(tour: Game) {
       ui.label("Winter", palette.strong)
     }
 
-    ui.spacer()
+    ui.label("Kingdom {seed}", palette.faint, width: :fill)
     ui.label("Mules {tour.world.grain.on_mules}/{game.mule_room}", palette.plain)
     ui.label(words.crowns(tour.crowns), palette.gold)
     ui.label(

@@ -2,7 +2,7 @@ type Player { app: App, session: ui.Session }
 
 fn Player.new(seed: Int = 7, size: (Int, Int) = (80, 24)) -> Player {
   var player = Player { app: App.new(seed), session: ui.Session.new(size) }
-  _ = player.screen()
+  _ = player.type_keys(" ")  // This closes the briefing.
   player
 }
 
@@ -93,4 +93,32 @@ test "grain can be bought, and unloaded into another barn" {
   expect player.type_keys("ib3\r").contains("Mules 10/10")
   screen = player.type_keys("u---3")
   expect screen.contains("Mules 3/10") and screen.contains("3 inn        17")
+}
+
+test "the briefing and every key fit on the smallest screen" {
+  var player = Player.new()
+  expect player.screen().contains("? help") and player.screen().contains("q quit")
+  screen = player.type_keys("?")
+  expect screen.contains("Four hundred courtiers") and screen.contains("to horse!")
+  expect not screen.contains("…")
+}
+
+test "quitting in the middle of a tour asks first" {
+  var player = Player.new()
+  expect player.type_keys("q").contains("Resign your post?")
+  expect not player.type_keys("n").contains("Resign") and not player.session.has_quit()
+  _ = player.type_keys("qy")
+  expect player.session.has_quit()
+}
+
+test "the last page accounts for every sack, and offers another tour" {
+  var player = Player.new()
+  screen = player.type_keys(" ".repeat(90))
+  grain = player.app.game.world.grain
+  expect screen.contains("Dismissed") and screen.contains("Sacks short for winter: Fenley")
+  expect screen.contains("Of {grain.harvested} sacks, {grain.stored.sum()} are stored")
+
+  (key, seed) = each(("r", 7), ("n", 8))
+  fresh = player.type_keys(key)
+  expect fresh.contains("Day 1 of 30, morning") and fresh.contains("Kingdom {seed}")
 }

@@ -1,6 +1,6 @@
 // Types into the built program, PROGRAM, on a terminal of its own, and checks what it draws.
 //
-// Keep this to starting, a key or two and quitting. Test whole screens with a ui.Session.
+// It plays one short tour to its end. src/view.tests checks the screens on the way.
 import exec
 import net
 import settings
@@ -28,9 +28,13 @@ fn main() {
   :started(child) = exec.start(program, options) else panic("it didn't start")
   terminal = Exec.stream(child, :input) else panic("it has no terminal")
   var screen = tui.Pane.new(80, 24, 0)
-  wait_for(terminal, edit screen, "Day 1 of 30, morning")
-  terminal.add("i".bytes)
+  wait_for(terminal, edit screen, "Ahead of the Queen")
+  terminal.add(" i".bytes)
   wait_for(terminal, edit screen, "Day 1 of 30, afternoon")
+
+  // An officer who only waits is dismissed long before winter.
+  terminal.add(" ".repeat(90).bytes)
+  wait_for(terminal, edit screen, "Dismissed")
   terminal.add("q".bytes)
 
   // Read to the end, since it can't end while the terminal's buffer is full.
