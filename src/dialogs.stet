@@ -93,6 +93,11 @@ fn stay(tour: Game, leg: outlook.Leg) {
 
   if leg.barn_shortfall > 0 {
     ui.text("It's {words.sacks(leg.barn_shortfall)} short, so the court will forage!", palette.bad)
+  } else if leg.wagons_after < ration {
+    ui.text(
+      "It leaves with {words.sacks(leg.wagons_after)}: too few for a night on the road.",
+      palette.warning,
+    )
   } else {
     ui.text("It leaves with {words.sacks(leg.wagons_after)} for the next road.", palette.plain)
   }

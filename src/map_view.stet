@@ -4,8 +4,8 @@ import ./atlas { Atlas, along }
 import ./court
 import ./game { Game }
 import ./kingdom { TownId, town_count, town_of }
+import ./outlook
 import ./palette
-import ./verdict
 
 pub fn draw(edit frame: Frame, tour: Game, cursor: TownId) {
   var map = Atlas.new(tour.world.kingdom, (frame.columns, frame.rows))
@@ -18,7 +18,7 @@ pub fn draw(edit frame: Frame, tour: Game, cursor: TownId) {
 
 fn draw_town(edit map: Atlas, tour: Game, id: TownId, is_selected: Bool) {
   town = tour.world.kingdom.towns[id]
-  style = if verdict.winter_shortage(tour.world, id) > 0 {
+  style = if outlook.will_go_hungry(tour, id) {
     palette.bad
   } else if tour.world.is_afraid(id) {
     palette.warning

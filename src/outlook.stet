@@ -2,25 +2,26 @@
 import ./calendar { Time }
 import ./court { Nights, Stop }
 import ./game { Game }
-import ./kingdom { Door, TownId, barn_at, barns_per_town, door_of, town_of }
+import ./kingdom { Door, TownId, door_of, town_of }
 import ./news { News }
 import ./purveyance { ration, wagon_room }
+import ./verdict
 import ./world
 
 // Returns what a town will have left once the court has been to its chalked doors, or none if the
 // town hasn't been inspected.
 pub fn winter_store(tour: Game, town: TownId) -> Size? {
   count = try tour.counts.get(town)
-  var sacks = count.hidden
-  for door in 0..barns_per_town {
-    if not tour.world.court.is_chalked(barn_at(town, door)) { sacks += count.stored[door] }
-  }
+  visits = forecast(tour).legs
+    .filter(leg => town_of(leg.stop.mark.barn) == town and leg.stop.arrives <= calendar.winter)
+  count.stored.sum() + count.hidden - visits.sum(leg => leg.found)
+}
 
-  for leg in forecast(tour).legs {
-    if town_of(leg.stop.mark.barn) == town { sacks += leg.spirited_away }
-  }
-
-  sacks
+// Whether a town is short for the winter already, or will be once the court has been.
+pub fn will_go_hungry(tour: Game, town: TownId) -> Bool {
+  verdict.winter_shortage(tour.world, town) > 0
+    or (winter_store(tour, town) is some(store)
+      and store < tour.world.kingdom.towns[town].winter_need)
 }
 
 pub data Leg {

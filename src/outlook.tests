@@ -43,3 +43,13 @@ test "the forecast sees that word of one mark will spoil the next" {
   while tour.world.now < leg.stop.arrives { play(edit tour, [:wait]) }
   expect tour.chronicle.any(entry => entry.event == :moved_in(leg.stop.mark, 18, 0))
 }
+
+test "a town is expected to go hungry only for marks that the court will reach before winter" {
+  var tour = Game.new(high_street())
+  play(edit tour, [:inspect, :chalk(0, 4), :chalk(1, 4), :chalk(2, 4)])
+  expect will_go_hungry(tour, 0) and not will_go_hungry(tour, 1)
+
+  play(edit tour, [:ride(9), :chalk(0, 4), :chalk(1, 4), :chalk(2, 4), :ride(10), :chalk(0, 4)])
+  play(edit tour, [:inspect, :chalk(1, 1), :chalk(2, 1)])
+  expect last_leg(tour).stop.arrives > calendar.winter and not will_go_hungry(tour, 10)
+}

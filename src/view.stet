@@ -76,7 +76,7 @@ fn board(state: App) {
     if state.notice.is_empty() {
       palette.key_line(keys)
     } else {
-      ui.label(state.notice, palette.gold)
+      ui.label(" {state.notice}", palette.gold)
     }
   })
 }
