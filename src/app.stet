@@ -11,6 +11,7 @@ import ./words
 
 pub type Dialog =
   | briefing
+  | chronicle
   | quitting
   | chalking(Door, Nights)
   | choosing_deal
@@ -50,7 +51,7 @@ pub fn App.press(edit self, key: Key) {
   match @dialog {
     none => @press_on_map(key)
     some(_) if key is :escape => @dialog = none
-    some(:briefing) => @dialog = none
+    some(:briefing | :chronicle) => @dialog = none
     some(:quitting) => (@dialog, @has_quit) = (none, key is :char('y'))
     some(:chalking(door, nights)) => @press_chalking(key, door, nights)
     some(:choosing_deal) => @press_choosing_deal(key)
@@ -103,6 +104,7 @@ fn App.press_on_map(edit self, key: Key) {
     :char('i') => @order_here(:inspect)
     :char('b') => @start_bargaining()
     :char('u') => @start_unloading()
+    :char('c') => @dialog = :chronicle
     :char('?') => @dialog = :briefing
     :char('q') => @dialog = :quitting
     :char(letter) => @look_up(letter)

@@ -17,6 +17,7 @@ import ./words
 const narrow = 50
 const wide = 80
 const medium = 66
+const chronicle_rows = 19
 
 pub fn show(state: App) {
   if state.game.outcome() is some(outcome) {
@@ -27,6 +28,7 @@ pub fn show(state: App) {
   dialog = state.dialog else return
   match dialog {
     :briefing => box("Ahead of the Queen", wide, [("Any key", "to horse!")], pages.briefing)
+    :chronicle => chronicle(state.game)
     :quitting => box("Resign your post?", narrow, [("y", "quit"), ("Esc", "ride on")], () => {
       ui.label("The tour won't be saved.", palette.plain)
     })
@@ -44,6 +46,13 @@ fn box(title: Str, width: Size, keys: [(Str, Str)], children: fn()) {
       ui.label("")
       palette.key_line(keys)
     }))
+  })
+}
+
+fn chronicle(tour: Game) {
+  box("Chronicle", wide, [("Any key", "close")], () => {
+    if tour.chronicle.is_empty() { ui.label("Nothing has happened yet.", palette.faint) }
+    for entry in tour.chronicle.last_items(chronicle_rows) { panels.chronicle_row(tour, entry) }
   })
 }
 

@@ -59,6 +59,7 @@ pub fn briefing() {
     "A day has three watches. Pick a town by arrows, hjkl or its capital letter.",
     palette.faint,
   )
+  ui.label("Press c to read back through the chronicle.", palette.faint)
 }
 
 fn point(subject: Str, style: Style, rest: Str) {

@@ -122,3 +122,9 @@ test "the last page accounts for every sack, and offers another tour" {
   fresh = player.type_keys(key)
   expect fresh.contains("Day 1 of 30, morning") and fresh.contains("Kingdom {seed}")
 }
+
+test "c shows what has scrolled out of the chronicle" {
+  var player = Player.new()
+  expect not player.type_keys(" ".repeat(18)).contains("Day 4: With no mark")
+  expect player.type_keys("c").contains("Day 4: With no mark")
+}
