@@ -1,3 +1,6 @@
+import random
+import extra/tui
+
 type Player { app: App, session: ui.Session }
 
 fn Player.new(seed: Int = 7, size: (Int, Int) = (80, 24)) -> Player {
@@ -127,4 +130,26 @@ test "c shows what has scrolled out of the chronicle" {
   var player = Player.new()
   expect not player.type_keys(" ".repeat(18)).contains("Day 4: With no mark")
   expect player.type_keys("c").contains("Day 4: With no mark")
+}
+
+// Enter comes up most, so that a run gets somewhere.
+fn any_key(edit rng: random.Rng) -> tui.Key {
+  match rng.below(12) {
+    0 => :escape
+    1..=3 => :enter
+    else => :char(rng.choice("hjklii123bbu cré".char_list()) else panic("there are keys"))
+  }
+}
+
+test "no keys break the game, or push anything off the smallest screen" (seed: Int, luck: u32) {
+  set_time_limit(120s)
+  var player = Player.new(seed), rng = random.new(luck)
+  for _ in 0..8 {
+    for _ in 0..30 { player.app.press(any_key(edit rng)) }
+
+    // The row of marks is the only one that may run out of room, apart from a very long seed.
+    for line in player.screen().lines() {
+      expect not line.contains("…") or line.starts_with("   1 ") or line.contains("Favor")
+    }
+  }
 }
