@@ -40,10 +40,29 @@ pub type World {
   claim @grain.harvested == @kingdom.harvest.sum() + provisions
   claim every method { @kingdom.harvest == old @kingdom.harvest }
 
+  // The court keeps its place in its marks.
+  claim every method {
+    @court.marks.size >= (old @court).marks.size
+      and @court.marks[..(old @court).marks.size] == (old @court).marks
+      and (old @court).reached <= @court.reached <= (old @court).reached + 1
+  }
+
 spec fn hides_only_if_warned(grain: Grain, news: News, now: Int) -> Bool {
   every barn in 0..barn_count {
     if grain.hidden[barn] > 0 { news.has_reached(barn / 3, now) }
   }
+}
+
+// No new warning is a false alarm: it sets out now, from a town that has an empty barn.
+spec fn are_true_alarms(before: World, after: World) -> Bool {
+  every emptying in after.news.emptyings {
+    before.news.emptyings.has(emptying)
+      or (emptying.at == after.now and has_empty_barn(after.grain, emptying.town))
+  }
+}
+
+spec fn has_empty_barn(grain: Grain, town: TownId) -> Bool {
+  grain.stored[3 * town] == 0 or grain.stored[3 * town + 1] == 0 or grain.stored[3 * town + 2] == 0
 }
 
 pub fn World.new(take realm: Kingdom) -> World {
@@ -75,6 +94,14 @@ pub fn World.unload_mules(edit self, barn: BarnId, sacks: Size) { @grain.unload_
 pub fn World.pass_watch(edit self) -> List<Event> {
   claim @now == old @now + 1
 
+  // When the court arrives, it's at the oldest mark that was left, and empties that barn.
+  claim if @court.reached != (old @court).reached {
+    barn = @court.marks[(old @court).reached].barn
+    @court.town == barn / 3 and @grain.stored[barn] == 0
+  }
+
+  claim are_true_alarms(old self, self)
+
   for barn in 0..barn_count { @tend(barn) }
   @now += 1
   var events = @fresh_warnings()
@@ -96,7 +123,7 @@ pub table hiding_pace(is_chalked: Bool, is_sworn: Bool) -> Size {
 
 // Grain rots in a pit, so villagers bring it back once they're calm, but never to a chalked door.
 fn World.tend(edit self, barn: BarnId) {
-  claim @now == old @now
+  claim @now == old @now and @court == old @court and @news == old @news
 
   // Each sack is hidden while its village is afraid, and not just after some warning long ago.
   claim @grain.hidden[barn] <= (old @grain).hidden[barn] or @is_afraid(town_of(barn))
@@ -124,7 +151,9 @@ fn World.fresh_warnings(self) -> List<Event> {
 }
 
 fn World.move_in(edit self, mark: Mark) -> List<Event> {
-  claim @now == old @now
+  claim @now == old @now and @court == old @court
+  claim @grain.stored[mark.barn] == 0
+  claim are_true_alarms(old self, self)
 
   supply = purveyance.move_in(edit @grain, @kingdom, mark)
   @spread_word([Haul { barn: mark.barn, sacks: supply.found }] + supply.foraged)
@@ -137,7 +166,9 @@ fn World.move_in(edit self, mark: Mark) -> List<Event> {
 }
 
 fn World.dine(edit self, night: Night) -> List<Event> {
-  claim @now == old @now
+  claim @now == old @now and @court == old @court
+  claim every barn in 0..barn_count { @grain.stored[barn] <= (old @grain).stored[barn] }
+  claim are_true_alarms(old self, self)
 
   dinner = purveyance.dine(edit @grain, @kingdom, @court.town, night is :last_of_stay)
   @spread_word(dinner.foraged)
@@ -152,7 +183,9 @@ fn World.dine(edit self, night: Night) -> List<Event> {
 
 // Word sets out from each town that has lost anything.
 fn World.spread_word(edit self, hauls: [Haul]) {
-  claim @now == old @now
+  proved require every haul in hauls { @grain.stored[haul.barn] == 0 }
+  claim identical(self, World { ..old self, news: @news })
+  claim are_true_alarms(old self, self)
 
   for town in 0..town_count {
     if hauls.any(haul => town_of(haul.barn) == town and haul.sacks > 0) { @news.spread(town, @now) }
