@@ -153,3 +153,15 @@ test "no keys break the game, or push anything off the smallest screen" (seed: I
     }
   }
 }
+
+test "a tour can be won from the keyboard" {
+  var player = Player.new()
+  _ = player.type_keys(
+    "i1---+\rE\ri1---+\rK\ri2---\rA\rib1\r2---\rM\rib1\r1---\rR\rib1\r1---\rU\ri1---\rB\riU\r"
+  )
+  screen = player.type_keys(
+    "P\ri2---+\rG\rib1\r3---\rT\ri1---+\rY\riO\riI\riY\rD\riY\rI\rB\rU\rL\riR\rF\rE\rN\ri1---\r        "
+  )
+  expect screen.contains("Bread until spring")
+    and screen.contains("Every town has enough for winter.")
+}
