@@ -16,13 +16,12 @@ import ./words
 // This leaves a town's notes in view on the smallest screen.
 const narrow = 50
 const wide = 80
-const medium = 66
 const chronicle_rows = 19
 
 pub fn show(state: App) {
   if state.game.outcome() is some(outcome) {
     keys = [("r", "try this kingdom again"), ("n", "next kingdom"), ("q", "quit")]
-    return box(pages.title(outcome), medium, keys, () => pages.reckoning(state.game, outcome))
+    return box(pages.title(outcome), wide, keys, () => pages.reckoning(state.game, outcome))
   }
 
   dialog = state.dialog else return

@@ -83,7 +83,7 @@ fn board(state: App) {
 
 fn header(seed: Int, tour: Game) {
   now = tour.world.now
-  ui.row(gap: 3, padding: (1, 0), () => {
+  ui.row(gap: 2, padding: (1, 0), () => {
     if now < calendar.winter {
       ui.label(
         "Day {calendar.day_of(now)} of {calendar.tour_days}, {calendar.watch_name(now)}",
@@ -93,7 +93,7 @@ fn header(seed: Int, tour: Game) {
       ui.label("Winter", palette.strong)
     }
 
-    ui.label("Kingdom {seed}", palette.faint, width: :fill)
+    ui.label("Seed {seed}", palette.faint, width: :fill)
     ui.label("Mules {tour.world.grain.on_mules}/{game.mule_room}", palette.plain)
     ui.label(words.crowns(tour.crowns), palette.gold)
     ui.label(

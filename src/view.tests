@@ -123,7 +123,7 @@ test "the last page accounts for every sack, and offers another tour" {
 
   (key, seed) = each(("r", 7), ("n", 8))
   fresh = player.type_keys(key)
-  expect fresh.contains("Day 1 of 30, morning") and fresh.contains("Kingdom {seed}")
+  expect fresh.contains("Day 1 of 30, morning") and fresh.contains("Seed {seed}")
 }
 
 test "c shows what has scrolled out of the chronicle" {
@@ -149,7 +149,9 @@ test "no keys break the game, or push anything off the smallest screen" (seed: I
 
     // The row of marks is the only one that may run out of room, apart from a very long seed.
     for line in player.screen().lines() {
-      expect not line.contains("…") or line.starts_with("   1 ") or line.contains("Favor")
+      expect not line.contains("…")
+        or line.starts_with("   1 ")
+        or (line.contains("Favor") and not 0 <= seed < 100_000)
     }
   }
 }
@@ -164,4 +166,9 @@ test "a tour can be won from the keyboard" {
   )
   expect screen.contains("Bread until spring")
     and screen.contains("Every town has enough for winter.")
+}
+
+test "the longest random seed fits in the header" {
+  var player = Player.new(99_999)
+  expect player.type_keys("ib3\r").contains("Seed 99999  ")
 }
