@@ -54,6 +54,12 @@ pub type Game {
   pub readonly counts: Map<TownId, Count> = Map(),
   pub readonly chronicle: List<Entry> = [],
 }
+  // Nothing that the officer does changes the harvest, or a mark that's been made.
+  claim every method {
+    @world.kingdom.harvest == (old @world).kingdom.harvest
+      and @world.court.marks.size >= (old @world).court.marks.size
+      and @world.court.marks[..(old @world).court.marks.size] == (old @world).court.marks
+  }
 
 pub fn Game.new(take realm: Kingdom) -> Game {
   Game { town: realm.capital, world: World.new(realm) }

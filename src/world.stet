@@ -35,6 +35,7 @@ pub type World {
   // A village hides food only after a warning has traveled there, on the kingdom's own roads.
   claim hides_only_if_warned(@grain, @news, @now)
   claim @news.roads == @kingdom.roads
+  claim every method { are_true_alarms(old self, self) }
 
   // The ledger always accounts for the sacks that the tour began with.
   claim @grain.harvested == @kingdom.harvest.sum() + provisions
@@ -100,8 +101,6 @@ pub fn World.pass_watch(edit self) -> List<Event> {
     @court.town == barn / 3 and @grain.stored[barn] == 0
   }
 
-  claim are_true_alarms(old self, self)
-
   for barn in 0..barn_count { @tend(barn) }
   @now += 1
   var events = @fresh_warnings()
@@ -153,7 +152,6 @@ fn World.fresh_warnings(self) -> List<Event> {
 fn World.move_in(edit self, mark: Mark) -> List<Event> {
   claim @now == old @now and @court == old @court
   claim @grain.stored[mark.barn] == 0
-  claim are_true_alarms(old self, self)
 
   supply = purveyance.move_in(edit @grain, @kingdom, mark)
   @spread_word([Haul { barn: mark.barn, sacks: supply.found }] + supply.foraged)
@@ -168,7 +166,6 @@ fn World.move_in(edit self, mark: Mark) -> List<Event> {
 fn World.dine(edit self, night: Night) -> List<Event> {
   claim @now == old @now and @court == old @court
   claim every barn in 0..barn_count { @grain.stored[barn] <= (old @grain).stored[barn] }
-  claim are_true_alarms(old self, self)
 
   dinner = purveyance.dine(edit @grain, @kingdom, @court.town, night is :last_of_stay)
   @spread_word(dinner.foraged)
@@ -185,7 +182,6 @@ fn World.dine(edit self, night: Night) -> List<Event> {
 fn World.spread_word(edit self, hauls: [Haul]) {
   proved require every haul in hauls { @grain.stored[haul.barn] == 0 }
   claim identical(self, World { ..old self, news: @news })
-  claim are_true_alarms(old self, self)
 
   for town in 0..town_count {
     if hauls.any(haul => town_of(haul.barn) == town and haul.sacks > 0) { @news.spread(town, @now) }
