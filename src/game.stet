@@ -1,7 +1,7 @@
 // One tour: the world, and the officer who rides through it.
 import ./calendar { Time }
 import ./court { Mark, Nights }
-import ./kingdom { Door, Kingdom, Road, TownId, barn_at, barns_of, town_of }
+import ./kingdom { BarnId, Door, Kingdom, Road, TownId, barn_at, barns_of, town_of }
 import ./purveyance { Haul }
 import ./reeve { Deal }
 import ./verdict { Favor, Outcome, most_favor }
@@ -54,6 +54,8 @@ pub type Game {
   pub readonly counts: Map<TownId, Count> = Map(),
   pub readonly chronicle: List<Entry> = [],
 }
+  claim @world.grain.on_mules <= 10
+
   // Nothing that the officer does changes the harvest, or a mark that's been made.
   claim every method {
     @world.kingdom.harvest == (old @world).kingdom.harvest
@@ -103,6 +105,9 @@ pub fn Game.begin(edit self, order: Order) {
     @world.court.marks == old @world.court.marks
   }
 
+  // A town that sells grain keeps enough for winter, even if the court empties its chalked barns.
+  claim if @world.grain.on_mules > (old @world).grain.on_mules { to_spare(@world, @town) >= 0 }
+
   if @refusal(order) is some(reason) { fail reason }
   match order {
     :ride(town) => @activity = :riding(@road_to(town) else panic("the road was checked"), 0)
@@ -116,8 +121,43 @@ pub fn Game.begin(edit self, order: Order) {
   @recount(@town)
 }
 
+// The sacks in a barn that aren't promised to the court.
+spec fn unpromised(state: World, barn: BarnId) -> Int {
+  if state.court.is_chalked(barn) { 0 } else { state.grain.stored[barn] }
+}
+
+// What a town would have over its winter's need, if the court emptied its chalked barns now.
+spec fn to_spare(state: World, town: TownId) -> Int {
+  unpromised(state, 3 * town)
+    + unpromised(state, 3 * town + 1)
+    + unpromised(state, 3 * town + 2)
+    + state.grain.hidden[3 * town..3 * town + 3].sum()
+    - state.kingdom.towns[town].winter_need
+}
+
+spec fn in_fullest_unchalked(state: World, town: TownId) -> Int {
+  max(
+    unpromised(state, 3 * town),
+    max(unpromised(state, 3 * town + 1), unpromised(state, 3 * town + 2)),
+  )
+}
+
+// As much as the town can spare, one barn holds and the mules have room for.
+spec fn on_sale(state: World, town: TownId) -> Int {
+  min(min(to_spare(state, town), in_fullest_unchalked(state, town)), 10 - state.grain.on_mules)
+}
+
 // A reeve sells from his fullest unchalked barn, and only what his town can do without.
 fn Game.lot_for_sale(self) -> Haul? {
+  claim if result is some(lot) {
+    lot.sacks == on_sale(@world, @town)
+      and lot.sacks > 0
+      and lot.barn / 3 == @town
+      and unpromised(@world, lot.barn) == in_fullest_unchalked(@world, @town)
+  } else {
+    on_sale(@world, @town) <= 0
+  }
+
   grain = @world.grain
   unchalked = barns_of(@town).filter(barn => not @world.court.is_chalked(barn))
   kept = unchalked.sum(barn => grain.stored[barn]) + grain.hidden_in(@town)

@@ -79,6 +79,25 @@ test "a reeve won't sell his town's winter, or what's behind a chalked door" {
   expect game.begin(:offer(:buy_grain, 5)) fails :nothing_to_spare
 }
 
+test "grain in the pit counts once toward what a town can spare" {
+  var realm = high_street()
+  realm.towns[2].winter_need = 57
+  var game = Game.new(realm)
+  play(edit game, [:ride(1), :chalk(0, 2), :ride(2), :inspect])
+  while game.world.now < 18 { play(edit game, [:wait]) }
+  expect game.world.grain.hidden_in(2) == 12 and game.sacks_in(:buy_grain) == 3
+
+  play(edit game, [:offer(:buy_grain, 4)])
+  expect game.counts.get(2) == Count { at: 18, stored: [13, 16, 16], hidden: 12 }
+  expect game.begin(:offer(:buy_grain, 5)) fails :nothing_to_spare
+}
+
+test "a reeve only tops up mules that are partly loaded, from his fullest barn" {
+  var game = Game.new(high_street())
+  play(edit game, [:inspect, :offer(:buy_grain, 5), :unload(2, 3), :offer(:buy_grain, 2)])
+  expect game.world.grain.on_mules == 10 and game.counts.get(0)?.stored == [10, 20, 20]
+}
+
 test "a sight pleases the Queen when she first lodges there, and only then" {
   var realm = high_street()
   for town in [1, 2] { realm.towns[town].sight = :maze }
