@@ -1,7 +1,8 @@
 // One tour: the world, and the officer who rides through it.
 import ./calendar { Time }
-import ./court { Mark, Nights }
-import ./kingdom { BarnId, Door, Kingdom, Road, TownId, barn_at, barns_of, town_of }
+import ./court { Court, Mark, Nights }
+import ./grain { Grain }
+import ./kingdom { BarnId, Door, Kingdom, Road, TownId, barn_at, barn_count, barns_of, town_of }
 import ./purveyance { Haul }
 import ./reeve { Deal }
 import ./verdict { Favor, Outcome, most_favor }
@@ -56,9 +57,14 @@ pub type Game {
 }
   claim @world.grain.on_mules <= 10
 
-  // Nothing that the officer does changes the harvest, or a mark that's been made.
+  // The officer rides only along one of the kingdom's roads, from the town where it begins.
+  claim if @activity is some(:riding(road, done)) {
+    @world.kingdom.roads.has(road) and road.from == @town and done < road.leagues
+  }
+
+  // Nothing that the officer does changes the kingdom, or a mark that's been made.
   claim every method {
-    @world.kingdom.harvest == (old @world).kingdom.harvest
+    identical(@world.kingdom, (old @world).kingdom)
       and @world.court.marks.size >= (old @world).court.marks.size
       and @world.court.marks[..(old @world).court.marks.size] == (old @world).court.marks
   }
@@ -105,6 +111,18 @@ pub fn Game.begin(edit self, order: Order) {
     @world.court.marks == old @world.court.marks
   }
 
+  // An order moves sacks only between the mules and the barns and pit of the officer's own town.
+  claim @town == old @town and moves_sacks_only_in(@town, (old @world).grain, @world.grain)
+
+  // It sends no word, and moves neither the clock nor the court.
+  claim @world.now == (old @world).now and @world.news == (old @world).news
+  claim is_in_same_place((old @world).court, @world.court)
+
+  // A ride starts at the beginning of a road to the town that was asked for.
+  claim if succeeds and order is :ride(town) {
+    @activity is some(:riding(road, 0)) and road.to == town
+  }
+
   // A town that sells grain keeps enough for winter, even if the court empties its chalked barns.
   claim if @world.grain.on_mules > (old @world).grain.on_mules { to_spare(@world, @town) >= 0 }
 
@@ -119,6 +137,25 @@ pub fn Game.begin(edit self, order: Order) {
   }
 
   @recount(@town)
+}
+
+spec fn moves_sacks_only_in(town: TownId, before: Grain, after: Grain) -> Bool {
+  after.on_wagons == before.on_wagons
+    and after.eaten == before.eaten
+    and every barn in 0..barn_count {
+      if barn / 3 == town {
+        after.hidden[barn] <= before.hidden[barn]
+      } else {
+        after.stored[barn] == before.stored[barn] and after.hidden[barn] == before.hidden[barn]
+      }
+    }
+}
+
+spec fn is_in_same_place(before: Court, after: Court) -> Bool {
+  after.town == before.town
+    and after.march == before.march
+    and after.reached == before.reached
+    and after.nights_left == before.nights_left
 }
 
 // The sacks in a barn that aren't promised to the court.
@@ -202,6 +239,20 @@ fn Game.haggle(edit self, deal: Deal, crowns: Size) {
 
 pub fn Game.pass_watch(edit self) {
   require @is_busy()
+
+  // The officer rides a league in a watch, and is in a new town only at the end of a road.
+  claim if old @activity is some(:riding(road, done)) {
+    if done + 1 < road.leagues {
+      @town == old @town
+        and @activity is some(:riding(same, more))
+        and same == road
+        and more == done + 1
+    } else {
+      @town == road.to and @activity is none
+    }
+  } else {
+    @town == old @town and @activity is none
+  }
 
   events = @world.pass_watch()
   for event in events { @record(event) }

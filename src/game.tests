@@ -9,6 +9,17 @@ test "riding takes a watch a league, inspecting takes one, and chalking none" {
     and game.counts.get(9) == Count { at: 3, stored: [20, 20, 20], hidden: 0 }
 }
 
+test "the officer is in the next town only at the end of a long road" {
+  var realm = high_street()
+  for edit road in realm.roads { road.leagues = 3 }
+  var game = Game.new(realm)
+  game.begin(:ride(1))
+  for town in [0, 0, 1] {
+    game.pass_watch()
+    expect game.town == town and game.is_busy() == (town == 0)
+  }
+}
+
 test "orders that make no sense are refused" {
   var game = Game.new(high_street())
   play(edit game, [:inspect, :chalk(0, 1)])

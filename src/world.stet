@@ -39,7 +39,7 @@ pub type World {
 
   // The ledger always accounts for the sacks that the tour began with.
   claim @grain.harvested == @kingdom.harvest.sum() + provisions
-  claim every method { @kingdom.harvest == old @kingdom.harvest }
+  claim every method { identical(@kingdom, old @kingdom) }
 
   // The court keeps its place in its marks.
   claim every method {
