@@ -32,6 +32,24 @@ test "foragers go to the next town, by a lane if need be" {
   expect supply.foraged.map(haul => haul.barn) == [barn_at(9, 0), barn_at(9, 1)]
 }
 
+test "foragers don't pass a nearly empty barn for a full one that's a league farther" {
+  (near, far): (TownId, TownId) = each((3, 5), (5, 3))
+  var hilly = copy realm, grain = Grain.new(realm)
+  for edit road in hilly.roads {
+    if road.to == far { road.leagues = 3 }
+  }
+
+  hide_all(edit grain, [4])
+  for barn in barns_of(near) { grain.hide(barn, 16) }
+  expect forage(edit grain, hilly, 4, 13).map(haul => town_of(haul.barn)) == [near, near, near, far]
+}
+
+test "foragers stop as soon as they have enough" {
+  (wanted, barns) = each((0, 0), (1, 1), (20, 1), (21, 2), (60, 3), (61, 4), (181, 9))
+  var grain = Grain.new(realm)
+  expect forage(edit grain, realm, 4, wanted).size == barns and grain.on_wagons == 20 * barns
+}
+
 test "the court goes hungry when all that's near is hidden" {
   var grain = Grain.new(realm)
   hide_all(edit grain, [3, 4, 5])
