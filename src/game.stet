@@ -6,6 +6,7 @@ import ./kingdom { BarnId, Door, Kingdom, Road, TownId, barn_at, barn_count, bar
 import ./purveyance { Haul }
 import ./reeve { Deal }
 import ./verdict { Favor, Outcome, most_favor }
+import ./watch_rules
 import ./world { Event, World }
 
 pub const starting_crowns = 30
@@ -239,6 +240,7 @@ fn Game.haggle(edit self, deal: Deal, crowns: Size) {
 
 pub fn Game.pass_watch(edit self) {
   require @is_busy()
+  claim watch_rules.moves_grain(old @world, @world)
 
   // The officer rides a league in a watch, and is in a new town only at the end of a road.
   claim if old @activity is some(:riding(road, done)) {

@@ -16,7 +16,7 @@ spec fn is_near(realm: Kingdom, town: TownId, barn: Int) -> Bool {
   barn / 3 == town or realm.roads.any(road => road.from == town and road.to == barn / 3)
 }
 
-spec fn is_picked_clean(barns: [Size], realm: Kingdom, town: TownId) -> Bool {
+spec fn is_picked_clean(barns: [Int], realm: Kingdom, town: TownId) -> Bool {
   every barn in 0..barn_count {
     if is_near(realm, town, barn) { sacks_at(barns, barn) == 0 }
   }
@@ -30,23 +30,17 @@ spec fn distance(realm: Kingdom, town: TownId, barn: Int) -> Int {
 }
 
 // Whether foragers may go to barn `a` ahead of `b`: it's nearer, or as near and at least as full.
-spec fn may_go_first(had: [Size], realm: Kingdom, town: TownId, a: Int, b: Int) -> Bool {
+spec fn may_go_first(had: [Int], realm: Kingdom, town: TownId, a: Int, b: Int) -> Bool {
   distance(realm, town, a) < distance(realm, town, b)
     or (distance(realm, town, a) == distance(realm, town, b)
       and sacks_at(had, a) >= sacks_at(had, b))
 }
 
-spec fn sacks_at(barns: [Size], barn: Int) -> Int { barns.get(barn) else 0 }
+spec fn sacks_at(barns: [Int], barn: Int) -> Int { barns.get(barn) else 0 }
 
 // The whole rule on foraging. Foragers from `town` who wanted so many sacks found `had` in the
 // kingdom's barns, and `left` is what's there now.
-pub spec fn is_foraged(
-  had: [Size],
-  left: [Size],
-  realm: Kingdom,
-  town: TownId,
-  wanted: Int,
-) -> Bool {
+pub spec fn is_foraged(had: [Int], left: [Int], realm: Kingdom, town: TownId, wanted: Int) -> Bool {
   had.size == barn_count
     and left.size == barn_count
     and strips_only_nearby(had, left, realm, town)
@@ -55,7 +49,7 @@ pub spec fn is_foraged(
     and stops_at_enough(had, left, realm, town, wanted)
 }
 
-spec fn strips_only_nearby(had: [Size], left: [Size], realm: Kingdom, town: TownId) -> Bool {
+spec fn strips_only_nearby(had: [Int], left: [Int], realm: Kingdom, town: TownId) -> Bool {
   every barn in 0..barn_count {
     if sacks_at(left, barn) != sacks_at(had, barn) {
       sacks_at(left, barn) == 0 and is_near(realm, town, barn)
@@ -64,7 +58,7 @@ spec fn strips_only_nearby(had: [Size], left: [Size], realm: Kingdom, town: Town
 }
 
 // No barn is stripped while there's food in a nearer one, or in a fuller one that's as near.
-spec fn passes_no_barn(had: [Size], left: [Size], realm: Kingdom, town: TownId) -> Bool {
+spec fn passes_no_barn(had: [Int], left: [Int], realm: Kingdom, town: TownId) -> Bool {
   every stripped in 0..barn_count {
     every spared in 0..barn_count {
       if sacks_at(left, stripped) != sacks_at(had, stripped)
@@ -78,8 +72,8 @@ spec fn passes_no_barn(had: [Size], left: [Size], realm: Kingdom, town: TownId) 
 
 // Without the last barn that they came to, the foragers wouldn't have had enough.
 spec fn stops_at_enough(
-  had: [Size],
-  left: [Size],
+  had: [Int],
+  left: [Int],
   realm: Kingdom,
   town: TownId,
   wanted: Int,
@@ -90,13 +84,7 @@ spec fn stops_at_enough(
   }
 }
 
-spec fn is_last_stripped(
-  had: [Size],
-  left: [Size],
-  realm: Kingdom,
-  town: TownId,
-  last: Int,
-) -> Bool {
+spec fn is_last_stripped(had: [Int], left: [Int], realm: Kingdom, town: TownId, last: Int) -> Bool {
   sacks_at(left, last) != sacks_at(had, last) and every barn in 0..barn_count {
     if sacks_at(left, barn) != sacks_at(had, barn) { may_go_first(had, realm, town, barn, last) }
   }

@@ -6,6 +6,7 @@ import ./grain { Grain }
 import ./kingdom { BarnId, Kingdom, Sight, TownId, barn_count, barns_of, town_count, town_of }
 import ./news { News }
 import ./purveyance { Haul, ration, wagon_room }
+import ./watch_rules { court_total, tended_barns, to_pit }
 
 // The court spends its first nights in the palace, which gives the officer a head start.
 pub const palace_nights = 3
@@ -34,6 +35,7 @@ pub type World {
 }
   // A village hides food only after a warning has traveled there, on the kingdom's own roads.
   claim hides_only_if_warned(@grain, @news, @now)
+  claim every method { hides_only_while_afraid(old self, self) }
   claim @news.roads == @kingdom.roads
   claim every method { are_true_alarms(old self, self) }
 
@@ -51,6 +53,14 @@ pub type World {
 spec fn hides_only_if_warned(grain: Grain, news: News, now: Int) -> Bool {
   every barn in 0..barn_count {
     if grain.hidden[barn] > 0 { news.has_reached(barn / 3, now) }
+  }
+}
+
+spec fn hides_only_while_afraid(before: World, after: World) -> Bool {
+  every barn in 0..barn_count {
+    if after.grain.hidden[barn] > before.grain.hidden[barn] {
+      before.news.is_afraid(barn / 3, before.now)
+    }
   }
 }
 
@@ -94,6 +104,12 @@ pub fn World.unload_mules(edit self, barn: BarnId, sacks: Size) { @grain.unload_
 
 pub fn World.pass_watch(edit self) -> List<Event> {
   claim @now == old @now + 1
+  claim watch_rules.moves_grain(old self, self)
+
+  // A court that has enough for the rest of its stay takes nothing more, and still has enough.
+  claim if 0 < (old @court).nights_left * 10 <= (old @grain).on_wagons {
+    court_total(@grain) == court_total(old @grain) and @court.nights_left * 10 <= @grain.on_wagons
+  }
 
   // When the court arrives, it's at the oldest mark that was left, and empties that barn.
   claim if @court.reached != (old @court).reached {
@@ -101,13 +117,17 @@ pub fn World.pass_watch(edit self) -> List<Event> {
     @court.town == barn / 3 and @grain.stored[barn] == 0
   }
 
-  for barn in 0..barn_count { @tend(barn) }
+  @tend_barns()
   @now += 1
   var events = @fresh_warnings()
   if @court.advance(@kingdom) is some(mark) { events.append(@move_in(mark)) }
   if calendar.is_dinner_time(@now) {
+    spec before_dinner = @grain.stored
     night = @court.spend_night()
     events.append(@dine(night))
+
+    // Foragers go out once in a watch at most.
+    prove if @court.reached != (old @court).reached { @grain.stored == before_dinner }
   }
 
   events
@@ -120,9 +140,22 @@ pub table hiding_pace(is_chalked: Bool, is_sworn: Bool) -> Size {
   true  | true  => 0
 }
 
+fn World.tend_barns(edit self) {
+  claim identical(self, World { ..old self, grain: @grain })
+  claim @grain.on_wagons == (old @grain).on_wagons
+    and @grain.on_mules == (old @grain).on_mules
+    and @grain.eaten == (old @grain).eaten
+  claim @grain.stored == tended_barns(old self)
+  claim every barn in 0..barn_count {
+    @grain.hidden[barn] == (old @grain).hidden[barn] + to_pit(old self, barn)
+  }
+
+  for barn in 0..barn_count { @tend(barn) }
+}
+
 // Grain rots in a pit, so villagers bring it back once they're calm, but never to a chalked door.
 fn World.tend(edit self, barn: BarnId) {
-  claim @now == old @now and @court == old @court and @news == old @news
+  claim identical(self, World { ..old self, grain: @grain })
 
   // Each sack is hidden while its village is afraid, and not just after some warning long ago.
   claim @grain.hidden[barn] <= (old @grain).hidden[barn] or @is_afraid(town_of(barn))

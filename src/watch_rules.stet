@@ -1,0 +1,62 @@
+// What one watch does to the world, as the claims state it. None of this runs. The numbers are
+// written out from NOTES.md, so that a slip in one of the code's constants breaks a proof.
+import ./court { Mark }
+import ./grain { Grain }
+import ./kingdom { BarnId, barn_count }
+import ./purveyance { is_foraged }
+import ./world { World }
+
+// All that happens to the barns and the pits. The villagers go first, and then the court.
+pub spec fn moves_grain(before: World, after: World) -> Bool {
+  after.grain.on_mules == before.grain.on_mules
+    and every barn in 0..barn_count {
+      after.grain.hidden[barn] == before.grain.hidden[barn] + to_pit(before, barn)
+    }
+    and is_court_supplied(tended_barns(before), before, after)
+}
+
+// The sacks that will go from a barn to the pit in the coming watch, or -1 if one will come back.
+pub spec fn to_pit(state: World, barn: Int) -> Int {
+  id = BarnId.of(barn) else return 0
+  is_chalked = state.court.is_chalked(id)
+  if state.news.is_afraid(id / 3, state.now) {
+    pace = if not is_chalked { 2 } else if state.sworn.has(id / 3) { 0 } else { 1 }
+    min(pace, state.grain.stored[id])
+  } else if state.grain.hidden[id] > 0 and not is_chalked {
+    -1
+  } else {
+    0
+  }
+}
+
+// What's in each barn once the villagers have had their turn.
+pub spec fn tended_barns(state: World) -> [Int] {
+  range_list(0, barn_count).map(barn => (state.grain.stored.get(barn) else 0) - to_pit(state, barn))
+}
+
+// The court takes from the barns only when it moves in, or when its wagons lack a dinner.
+spec fn is_court_supplied(had: [Int], before: World, after: World) -> Bool {
+  (left, realm, town) = (after.grain.stored, before.kingdom, after.court.town)
+  if mark_reached(before, after) is some(mark) {
+    mark.barn < had.size
+      and is_foraged(
+        had.with_item_at(mark.barn, 0),
+        left,
+        realm,
+        town,
+        mark.nights * 10 - had[mark.barn],
+      )
+  } else if after.now % 3 == 0 {
+    is_foraged(had, left, realm, town, 10 - before.grain.on_wagons)
+  } else {
+    left == had
+  }
+}
+
+spec fn mark_reached(before: World, after: World) -> Mark? {
+  if after.court.reached == before.court.reached { return none }
+  before.court.marks.get(before.court.reached)
+}
+
+// All that the court has had so far.
+pub spec fn court_total(grain: Grain) -> Int { grain.on_wagons + grain.eaten }
