@@ -241,6 +241,8 @@ fn Game.haggle(edit self, deal: Deal, crowns: Size) {
 pub fn Game.pass_watch(edit self) {
   require @is_busy()
   claim watch_rules.moves_grain(old @world, @world)
+  claim watch_rules.are_true_alarms(old @world, @world)
+  claim watch_rules.misses_no_alarm(old @world, @world)
 
   // The officer rides a league in a watch, and is in a new town only at the end of a road.
   claim if old @activity is some(:riding(road, done)) {

@@ -146,9 +146,15 @@ pub fn forage(edit grain: Grain, realm: Kingdom, town: TownId, wanted: Int) -> L
       or (grain.stored[barn] == 0 and is_near(realm, town, barn))
   }
 
-  // Each haul is a barn that had food, and is now empty.
+  // Each haul is a barn that had food, and is now empty. No barn is left out of the list.
   claim every haul in result {
-    (old grain).stored[haul.barn] > 0 and grain.stored[haul.barn] == 0
+    (old grain).stored[haul.barn] == haul.sacks > 0
+      and grain.stored[haul.barn] == 0
+      and grain.on_wagons > old grain.on_wagons
+  }
+
+  claim every barn in 0..barn_count {
+    grain.stored[barn] == (old grain).stored[barn] or result.any(haul => haul.barn == barn)
   }
 
   var hauls = List<Haul>(), missing = wanted

@@ -2,7 +2,8 @@
 // written out from NOTES.md, so that a slip in one of the code's constants breaks a proof.
 import ./court { Mark }
 import ./grain { Grain }
-import ./kingdom { BarnId, barn_count }
+import ./kingdom { BarnId, TownId, barn_count }
+import ./news { Emptying }
 import ./purveyance { is_foraged }
 import ./world { World }
 
@@ -60,3 +61,33 @@ spec fn mark_reached(before: World, after: World) -> Mark? {
 
 // All that the court has had so far.
 pub spec fn court_total(grain: Grain) -> Int { grain.on_wagons + grain.eaten }
+
+// No new warning is a false alarm: it sets out now, from a town that the court has just taken from.
+pub spec fn are_true_alarms(before: World, after: World) -> Bool {
+  every emptying in after.news.emptyings {
+    before.news.emptyings.has(emptying)
+      or (emptying.at == after.now and is_taken_from(before.grain, after.grain, emptying.town))
+  }
+}
+
+pub spec fn misses_no_alarm(before: World, after: World) -> Bool {
+  every town: TownId {
+    if is_taken_from(before.grain, after.grain, town) {
+      after.news.emptyings.has(Emptying { town, at: after.now })
+    }
+  }
+}
+
+spec fn is_taken_from(before: Grain, after: Grain, town: TownId) -> Bool {
+  is_stripped(before, after, 3 * town)
+    or is_stripped(before, after, 3 * town + 1)
+    or is_stripped(before, after, 3 * town + 2)
+}
+
+// The barn is empty, and its sacks went to the court, and not to its pit or the mules.
+spec fn is_stripped(before: Grain, after: Grain, barn: BarnId) -> Bool {
+  after.stored[barn] == 0
+    and after.hidden[barn] < before.stored[barn] + before.hidden[barn]
+    and after.on_mules == before.on_mules
+    and court_total(after) > court_total(before)
+}

@@ -4,7 +4,7 @@ import ./calendar { Time }
 import ./court { Court, Mark, Night }
 import ./grain { Grain }
 import ./kingdom { BarnId, Kingdom, Sight, TownId, barn_count, barns_of, town_count, town_of }
-import ./news { News }
+import ./news { Emptying, News }
 import ./purveyance { Haul, ration, wagon_room }
 import ./watch_rules { court_total, tended_barns, to_pit }
 
@@ -37,7 +37,11 @@ pub type World {
   claim hides_only_if_warned(@grain, @news, @now)
   claim every method { hides_only_while_afraid(old self, self) }
   claim @news.roads == @kingdom.roads
-  claim every method { are_true_alarms(old self, self) }
+
+  // Word sets out from each town that the court has just taken from, and from no other.
+  claim every method {
+    watch_rules.are_true_alarms(old self, self) and watch_rules.misses_no_alarm(old self, self)
+  }
 
   // The ledger always accounts for the sacks that the tour began with.
   claim @grain.harvested == @kingdom.harvest.sum() + provisions
@@ -62,18 +66,6 @@ spec fn hides_only_while_afraid(before: World, after: World) -> Bool {
       before.news.is_afraid(barn / 3, before.now)
     }
   }
-}
-
-// No new warning is a false alarm: it sets out now, from a town that has an empty barn.
-spec fn are_true_alarms(before: World, after: World) -> Bool {
-  every emptying in after.news.emptyings {
-    before.news.emptyings.has(emptying)
-      or (emptying.at == after.now and has_empty_barn(after.grain, emptying.town))
-  }
-}
-
-spec fn has_empty_barn(grain: Grain, town: TownId) -> Bool {
-  grain.stored[3 * town] == 0 or grain.stored[3 * town + 1] == 0 or grain.stored[3 * town + 2] == 0
 }
 
 pub fn World.new(take realm: Kingdom) -> World {
@@ -187,7 +179,7 @@ fn World.move_in(edit self, mark: Mark) -> List<Event> {
   claim @grain.stored[mark.barn] == 0
 
   supply = purveyance.move_in(edit @grain, @kingdom, mark)
-  @spread_word([Haul { barn: mark.barn, sacks: supply.found }] + supply.foraged)
+  spread_word(edit @news, [Haul { barn: mark.barn, sacks: supply.found }] + supply.foraged, @now)
   var events: List<Event> = [:moved_in(mark, supply.found, supply.shortfall)]
   for haul in supply.foraged { events.push(:foraged(haul)) }
   town = town_of(mark.barn)
@@ -201,7 +193,7 @@ fn World.dine(edit self, night: Night) -> List<Event> {
   claim every barn in 0..barn_count { @grain.stored[barn] <= (old @grain).stored[barn] }
 
   dinner = purveyance.dine(edit @grain, @kingdom, @court.town, night is :last_of_stay)
-  @spread_word(dinner.foraged)
+  spread_word(edit @news, dinner.foraged, @now)
   var events = List<Event>()
   if night is :unlodged { events.push(:slept_unlodged) }
   if not dinner.foraged.is_empty() { events.push(:wagons_ran_out) }
@@ -212,11 +204,23 @@ fn World.dine(edit self, night: Night) -> List<Event> {
 }
 
 // Word sets out from each town that has lost anything.
-fn World.spread_word(edit self, hauls: [Haul]) {
-  proved require every haul in hauls { @grain.stored[haul.barn] == 0 }
-  claim identical(self, World { ..old self, news: @news })
+fn spread_word(edit news: News, hauls: [Haul], now: Time) {
+  claim news.roads == (old news).roads
+  claim every journey in (old news).journeys { news.journeys.has(journey) }
+  claim every emptying in (old news).emptyings { news.emptyings.has(emptying) }
+  claim every emptying in news.emptyings {
+    (old news).emptyings.has(emptying)
+      or (emptying.at == now
+        and hauls.any(haul => haul.barn / 3 == emptying.town and haul.sacks > 0))
+  }
+
+  claim every haul in hauls {
+    if haul.sacks > 0 {
+      news.emptyings.has(Emptying { town: haul.barn / 3, at: now })
+    }
+  }
 
   for town in 0..town_count {
-    if hauls.any(haul => town_of(haul.barn) == town and haul.sacks > 0) { @news.spread(town, @now) }
+    if hauls.any(haul => town_of(haul.barn) == town and haul.sacks > 0) { news.spread(town, now) }
   }
 }

@@ -54,6 +54,17 @@ test "calm villagers bring their grain back, but not to a chalked door" {
   expect world.grain.stored[barn_at(2, 0)] == 0 and world.grain.stored_in(2) == 6
 }
 
+test "word sets out from the town that was raided, and not from barns that were empty anyway" {
+  var realm = high_street()
+  for barn in barns_of(0) { realm.harvest[barn] = 0 }
+  for barn in barns_of(2) { realm.harvest[barn] = 2 }
+  var world = World.new(realm)
+  world.chalk(Mark { barn: barn_at(0, 0), nights: 2 })
+  _ = world.run_until(20)
+  expect world.grain.stored_in(2) == 0 and world.grain.hidden_in(2) == 6
+  expect world.news.emptyings == [Emptying { town: 1, at: 10 }]
+}
+
 test "a court with no marks eats its wagons empty, and then forages" {
   var world = World.new(high_street())
   expect world.run_until(15) == [:slept_unlodged, :slept_unlodged]
