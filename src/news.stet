@@ -33,6 +33,31 @@ pub type News {
     is_known(@emptyings, @journeys, journey.road.from, journey.sets_out)
   }
 
+  // It goes six leagues at most from the town that it's about, and never comes back there.
+  claim every journey in @journeys {
+    journey.road.to != journey.about and any emptying in @emptyings {
+      emptying.town == journey.about
+        and is_in_range(@roads, emptying, journey.road.to, journey.arrives)
+    }
+  }
+
+spec fn is_in_range(roads: [Road], emptying: Emptying, town: TownId, at: Int) -> Bool {
+  at - emptying.at <= 6 * 2 and can_travel(roads, emptying.town, town, at - emptying.at)
+}
+
+// Whether some chain of market roads takes just so many watches, at two for each league.
+spec fn can_travel(roads: [Road], from: TownId, to: TownId, watches: Int) -> Bool {
+  decreases watches
+
+  if watches <= 0 { return watches == 0 and from == to }
+  any last in roads {
+    last.kind is :market
+      and last.to == to
+      and watches >= 2 * last.leagues
+      and can_travel(roads, from, last.from, watches - 2 * last.leagues)
+  }
+}
+
 spec fn is_known(emptyings: [Emptying], journeys: [Journey], town: TownId, at: Int) -> Bool {
   emptyings.any(emptying => emptying.town == town and emptying.at == at)
     or journeys.any(earlier => earlier.road.to == town and earlier.arrives == at)
@@ -51,6 +76,10 @@ pub fn News.spread(edit self, town: TownId, now: Time) {
   goes_stale = now + range_leagues * watches_per_league
   @pass_on(about: town, from: town, heard_from: town, now, goes_stale)
   while next < @journeys.size {
+    invariant every waiting in @journeys[next..] {
+      can_travel(@roads, town, waiting.road.to, waiting.arrives - now)
+    }
+
     journey = @journeys[next]
     @pass_on(town, journey.road.to, journey.road.from, journey.arrives, goes_stale)
     next += 1
@@ -66,6 +95,14 @@ fn News.pass_on(
   goes_stale: Time,
 ) {
   proved require is_known(@emptyings, @journeys, from, at)
+  spec emptied_at = goes_stale - 6 * 2
+  proved require emptied_at >= 0 and @emptyings.has(Emptying { town: about, at: emptied_at })
+  proved require can_travel(@roads, about, from, at - emptied_at)
+  claim (old @journeys).is_prefix_of(@journeys)
+  claim every journey in @journeys[(old @journeys).size..] {
+    can_travel(@roads, about, journey.road.to, journey.arrives - emptied_at)
+  }
+
   claim @roads == old @roads and @emptyings == old @emptyings
   claim every journey in old @journeys { @journeys.has(journey) }
 
@@ -84,6 +121,19 @@ pub spec fn News.has_reached(self, town: TownId, now: Int) -> Bool {
 
 pub fn News.is_afraid(self, town: TownId, now: Time) -> Bool {
   claim if result { @has_reached(town, now) }
+
+  // A town is afraid just when, in the last five days, word of some other town has got there.
+  claim result == any journey in @journeys {
+    journey.road.to == town and journey.arrives <= now < journey.arrives + 5 * 3
+  }
+
+  claim if result {
+    any emptying in @emptyings {
+      emptying.town != town and any heard: Time {
+        heard <= now < heard + 5 * 3 and is_in_range(@roads, emptying, town, heard)
+      }
+    }
+  }
 
   @journeys.any(journey => {
     journey.road.to == town and 0 <= now - journey.arrives < fear_days * watches_per_day

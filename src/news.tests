@@ -23,6 +23,16 @@ test "word doesn't take a lane" {
   expect afraid_towns(news, 12) == [1, 2, 3] and news.next_arrival(9, 0) is none
 }
 
+test "word that comes round a loop renews a town's fear, but never alarms the town it's about" {
+  var roads = high_street().roads
+  for (from, to) in [(0, 2), (2, 0)] { roads.push(Road { from, to, leagues: 2, kind: :market }) }
+  var news = News.new(roads)
+  news.spread(0, 0)
+  expect news.next_arrival(1, 0) == 4 and news.next_arrival(1, 4) == 8
+  expect news.is_afraid(1, 22) and not news.is_afraid(1, 23)
+  expect news.next_arrival(0, 0) is none
+}
+
 test "word first arrives by the shortest market route" (seed: Int, from: TownId, to: TownId) {
   realm = generate.kingdom_from(seed)
   var news = News.new(realm.roads)
