@@ -24,6 +24,15 @@ pub type Court {
 }
   claim @reached <= @marks.size
 
+  // A march is partway along a road from the court's town, and toward a mark that's elsewhere.
+  claim if @march is some(march) {
+    march.road.from == @town
+      and 0 < march.watches_done < watches_on(march.road)
+      and @nights_left == 0
+      and @reached < @marks.size
+      and @marks[@reached].barn / 3 != @town
+  }
+
   // A mark is never changed, dropped or moved in the queue.
   claim every method {
     @marks.size >= (old @marks).size and @marks[..(old @marks).size] == old @marks
@@ -31,6 +40,44 @@ pub type Court {
 
   // The court never skips a mark, or goes back to one.
   claim every method { old @reached <= @reached <= old @reached + 1 }
+
+spec fn watches_on(road: Road) -> Int {
+  match road.kind {
+    :market => road.leagues + 1
+    :lane => road.leagues + 2
+  }
+}
+
+// In one watch, a court that has somewhere to go gets one watch along a road. Any other stays put.
+pub spec fn keeps_to_the_roads(before: Court, after: Court, roads: [Road]) -> Bool {
+  has_far_mark = before.marks.get(before.reached) is some(mark) and mark.barn / 3 != before.town
+  if before.nights_left > 0 or not has_far_mark {
+    after.town == before.town and after.march is none
+  } else if before.march is some(march) {
+    if march.watches_done + 1 == watches_on(march.road) {
+      after.town == march.road.to and after.march is none
+    } else {
+      after.town == before.town
+        and after.march is some(next)
+        and next.road == march.road
+        and next.watches_done == march.watches_done + 1
+    }
+  } else {
+    after.town == before.town
+      and after.march is some(first)
+      and roads.has(first.road)
+      and first.road.from == before.town
+      and first.watches_done == 1
+  }
+}
+
+// A court that's free to move in does so in the watch that it gets to its mark's town.
+pub spec fn moves_in_on_arrival(before: Court, after: Court) -> Bool {
+  (after.reached > before.reached)
+    == (before.nights_left == 0
+      and before.marks.get(before.reached) is some(mark)
+      and mark.barn / 3 == after.town)
+}
 
 pub fn Court.new(town: TownId, nights_left: Size = 0) -> Court { Court { town, nights_left } }
 
@@ -55,6 +102,7 @@ pub fn Court.is_chalked(self, barn: BarnId) -> Bool {
 // Passes one watch. Returns the mark that the court arrived at, if it did.
 pub fn Court.advance(edit self, realm: Kingdom) -> Mark? {
   claim @marks == old @marks
+  claim keeps_to_the_roads(old self, self, realm.roads) and moves_in_on_arrival(old self, self)
 
   // It arrives only at the oldest mark that's left, in that mark's town, and after its last stay.
   claim if result is some(mark) {
@@ -78,15 +126,28 @@ pub fn Court.advance(edit self, realm: Kingdom) -> Mark? {
 }
 
 fn Court.march_toward(edit self, realm: Kingdom, goal: TownId) {
+  proved require @nights_left == 0
+    and @reached < @marks.size
+    and goal == @marks[@reached].barn / 3
+    and goal != @town
   claim identical(self, Court { ..old self, town: @town, march: @march })
 
-  var march = @march else March { road: realm.route(@town, goal, march_time)[0], watches_done: 0 }
+  var march = @march else March { road: first_road(realm, @town, goal), watches_done: 0 }
   march.watches_done += 1
   if march.watches_done < march_time(march.road) {
     @march = march
   } else {
     (@town, @march) = (march.road.to, none)
   }
+}
+
+// The graph library doesn't claim that a path starts where it was asked to, so that's checked here.
+fn first_road(realm: Kingdom, from: TownId, goal: TownId) -> Road {
+  claim realm.roads.has(result) and result.from == from
+
+  road = realm.route(from, goal, march_time)[0]
+  if road.from != from { panic("a route starts where the court is") }
+  road
 }
 
 // How the court spends a night. It's `unlodged` when it has no mark to go to.

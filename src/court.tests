@@ -41,3 +41,30 @@ test "every mark is reached in the end, in order" (seed: Int, marks: List<Mark>)
   for mark in marks { court.add_mark(mark) }
   expect court.itinerary(realm, 0).stops.map(stop => stop.mark) == marks
 }
+
+// The fewest watches in which the court can get from one town to each other, by NOTES.md's times.
+fn quickest_times(realm: Kingdom, from: TownId) -> Map<TownId, Int> {
+  var times = Map<TownId, Int>()
+  times[from] = 0
+  for _ in realm.towns {
+    for road in realm.roads {
+      time = (times.get(road.from) else continue)
+        + road.leagues
+        + if road.kind is :lane { 2 } else { 1 }
+      times[road.to] = min(time, times.get(road.to) else time)
+    }
+  }
+
+  times
+}
+
+test "the court gets to a mark in the time that the quickest roads take" (seed: Int, from: TownId) {
+  realm = generate.kingdom_from(seed)
+  times = quickest_times(realm, from)
+  expect times.size == realm.towns.size
+  for goal, time in times {
+    var court = Court.new(from)
+    court.add_mark(Mark { barn: barn_at(goal, 0), nights: 1 })
+    expect court.itinerary(realm, 0).stops.map(stop => stop.arrives) == [max(time, 1)]
+  }
+}

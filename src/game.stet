@@ -240,7 +240,9 @@ fn Game.haggle(edit self, deal: Deal, crowns: Size) {
 
 pub fn Game.pass_watch(edit self) {
   require @is_busy()
+  claim @world.now == (old @world).now + 1
   claim watch_rules.moves_grain(old @world, @world)
+  claim watch_rules.moves_court(old @world, @world)
   claim watch_rules.are_true_alarms(old @world, @world)
   claim watch_rules.misses_no_alarm(old @world, @world)
 

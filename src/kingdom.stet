@@ -68,6 +68,8 @@ pub data Kingdom {
 
 // Returns the roads of the quickest way, for a traveler who needs `time_on` watches for each.
 pub fn Kingdom.route(self, from: TownId, to: TownId, time_on: fn(Road) -> Size) -> List<Road> {
+  claim every road in result { @roads.has(road) }
+
   ends: List<(Int, Int)> = @roads.map(road => (Int(road.from), Int(road.to)))
   network = graph.Network.from_edges(town_count, ends) else panic("roads join towns")
   path = network.shortest_path(from, to, @roads.map(road => u32(time_on(road))))

@@ -59,6 +59,18 @@ spec fn mark_reached(before: World, after: World) -> Mark? {
   before.court.marks.get(before.court.reached)
 }
 
+// The court goes by road to each mark, and then stays until it has had the tally's dinners.
+pub spec fn moves_court(before: World, after: World) -> Bool {
+  nights = nights_before_dinner(before, after)
+  court.keeps_to_the_roads(before.court, after.court, before.kingdom.roads)
+    and court.moves_in_on_arrival(before.court, after.court)
+    and after.court.nights_left == if after.now % 3 == 0 { max(nights - 1, 0) } else { nights }
+}
+
+spec fn nights_before_dinner(before: World, after: World) -> Int {
+  if mark_reached(before, after) is some(mark) { mark.nights } else { before.court.nights_left }
+}
+
 // All that the court has had so far.
 pub spec fn court_total(grain: Grain) -> Int { grain.on_wagons + grain.eaten }
 

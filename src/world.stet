@@ -47,6 +47,9 @@ pub type World {
   claim @grain.harvested == @kingdom.harvest.sum() + provisions
   claim every method { identical(@kingdom, old @kingdom) }
 
+  // Any road that the court is on is one of the kingdom's.
+  claim if @court.march is some(march) { @kingdom.roads.has(march.road) }
+
   // The court keeps its place in its marks.
   claim every method {
     @court.marks.size >= (old @court).marks.size
@@ -97,6 +100,7 @@ pub fn World.unload_mules(edit self, barn: BarnId, sacks: Size) { @grain.unload_
 pub fn World.pass_watch(edit self) -> List<Event> {
   claim @now == old @now + 1
   claim watch_rules.moves_grain(old self, self)
+  claim watch_rules.moves_court(old self, self)
 
   // A court that has enough for the rest of its stay takes nothing more, and still has enough.
   claim if 0 < (old @court).nights_left * 10 <= (old @grain).on_wagons {
