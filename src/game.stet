@@ -71,6 +71,9 @@ pub type Game {
   }
 
 pub fn Game.new(take realm: Kingdom) -> Game {
+  claim result.favor == 6 and result.crowns == 30
+  claim result.world.grain.on_wagons == 50 and result.world.court.nights_left == 3
+
   Game { town: realm.capital, world: World.new(realm) }
 }
 
@@ -243,8 +246,11 @@ pub fn Game.pass_watch(edit self) {
   claim @world.now == (old @world).now + 1
   claim watch_rules.moves_grain(old @world, @world)
   claim watch_rules.moves_court(old @world, @world)
+  claim watch_rules.feeds_court(old @world, @world)
   claim watch_rules.are_true_alarms(old @world, @world)
   claim watch_rules.misses_no_alarm(old @world, @world)
+  claim @favor == min(max(old @favor + watch_rules.favor_earned(old @world, @world), 0), 10)
+  claim @crowns == old @crowns + if watch_rules.sees_sight(old @world, @world) { 5 } else { 0 }
 
   // The officer rides a league in a watch, and is in a new town only at the end of a road.
   claim if old @activity is some(:riding(road, done)) {

@@ -109,6 +109,16 @@ test "a reeve only tops up mules that are partly loaded, from his fullest barn" 
   expect game.world.grain.on_mules == 10 and game.counts.get(0)?.stored == [10, 20, 20]
 }
 
+test "a hungry night costs two favor, on top of one for having no mark" {
+  var realm = high_street()
+  for edit sacks in realm.harvest { sacks = 0 }
+  var game = Game.new(realm)
+  while game.world.now < 17 { play(edit game, [:wait]) }
+  expect game.favor == 4 and game.world.grain.on_wagons == 0
+  play(edit game, [:wait])
+  expect game.favor == 1 and game.chronicle.last()?.event == :went_hungry
+}
+
 test "a sight pleases the Queen when she first lodges there, and only then" {
   var realm = high_street()
   for town in [1, 2] { realm.towns[town].sight = :maze }

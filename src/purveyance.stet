@@ -146,6 +146,8 @@ pub fn forage(edit grain: Grain, realm: Kingdom, town: TownId, wanted: Int) -> L
       or (grain.stored[barn] == 0 and is_near(realm, town, barn))
   }
 
+  claim result.is_empty() == (grain.on_wagons == old grain.on_wagons)
+
   // Each haul is a barn that had food, and is now empty. No barn is left out of the list.
   claim every haul in result {
     (old grain).stored[haul.barn] == haul.sacks > 0

@@ -71,6 +71,48 @@ spec fn nights_before_dinner(before: World, after: World) -> Int {
   if mark_reached(before, after) is some(mark) { mark.nights } else { before.court.nights_left }
 }
 
+// The court eats ten sacks a night if it has them, and on a stay's last night all that's over 20.
+pub spec fn feeds_court(before: World, after: World) -> Bool {
+  on_offer = after.grain.on_wagons + eaten(before, after)
+  eaten(before, after)
+    == if after.now % 3 != 0 {
+      0
+    } else if nights_before_dinner(before, after) == 1 and on_offer > 10 + 20 {
+      on_offer - 20
+    } else {
+      min(on_offer, 10)
+    }
+}
+
+spec fn eaten(before: World, after: World) -> Int { after.grain.eaten - before.grain.eaten }
+
+// This goes by what happened to the barns and the court, and not by the events that were reported.
+pub spec fn favor_earned(before: World, after: World) -> Int {
+  is_night = after.now % 3 == 0
+  mark = mark_reached(before, after)
+  is_short =
+    mark is some(reached) and (tended_barns(before).get(reached.barn) else 0) < reached.nights * 10
+  forages_for_dinner = mark is none and court_total(after.grain) > court_total(before.grain)
+  has_no_mark =
+    nights_before_dinner(before, after) == 0 and after.court.reached == after.court.marks.size
+  points(sees_sight(before, after), 2)
+    - points(is_short, 1)
+    - points(forages_for_dinner, 1)
+    - points(is_night and has_no_mark, 1)
+    - points(is_night and eaten(before, after) < 10, 2)
+}
+
+pub spec fn points(applies: Bool, amount: Int) -> Int {
+  if applies { amount } else { 0 }
+}
+
+// Whether the court has just moved in at a town with a sight, for its first stay there.
+pub spec fn sees_sight(before: World, after: World) -> Bool {
+  mark_reached(before, after) is some(mark)
+    and before.kingdom.towns[mark.barn / 3].sight is not none
+    and not before.hosts.has(mark.barn / 3)
+}
+
 // All that the court has had so far.
 pub spec fn court_total(grain: Grain) -> Int { grain.on_wagons + grain.eaten }
 

@@ -6,7 +6,8 @@ import ./grain { Grain }
 import ./kingdom { BarnId, Kingdom, Sight, TownId, barn_count, barns_of, town_count, town_of }
 import ./news { Emptying, News }
 import ./purveyance { Haul, ration, wagon_room }
-import ./watch_rules { court_total, tended_barns, to_pit }
+import ./verdict { favor_change }
+import ./watch_rules { court_total, points, tended_barns, to_pit }
 
 // The court spends its first nights in the palace, which gives the officer a head start.
 pub const palace_nights = 3
@@ -21,6 +22,8 @@ pub type Event =
   | feasted(sacks: Size)
   | went_hungry
   | slept_unlodged
+
+pub spec fn is_sight(event: Event) -> Bool { event is :saw_sight(_, _) }
 
 pub type World {
   pub readonly kingdom: Kingdom,
@@ -101,6 +104,16 @@ pub fn World.pass_watch(edit self) -> List<Event> {
   claim @now == old @now + 1
   claim watch_rules.moves_grain(old self, self)
   claim watch_rules.moves_court(old self, self)
+  claim watch_rules.feeds_court(old self, self)
+  claim result.sum(favor_change) == watch_rules.favor_earned(old self, self)
+  claim result.count(is_sight) == points(watch_rules.sees_sight(old self, self), 1)
+
+  // A town becomes a host when the court moves in there, and stays one.
+  claim every town: TownId {
+    @hosts.has(town)
+      == ((old @hosts).has(town)
+        or (@court.reached != (old @court).reached and @court.town == town))
+  }
 
   // A court that has enough for the rest of its stay takes nothing more, and still has enough.
   claim if 0 < (old @court).nights_left * 10 <= (old @grain).on_wagons {
@@ -166,6 +179,8 @@ fn World.tend(edit self, barn: BarnId) {
 
 // Reports the calm towns that a warning has just reached.
 fn World.fresh_warnings(self) -> List<Event> {
+  claim result.sum(favor_change) == 0 and result.count(is_sight) == 0
+
   var events = List<Event>()
   for town in 0..town_count {
     journey = @news.journeys.first_where(
@@ -182,6 +197,11 @@ fn World.move_in(edit self, mark: Mark) -> List<Event> {
   claim @now == old @now and @court == old @court
   claim @grain.stored[mark.barn] == 0
 
+  spec is_short = (old @grain).stored[mark.barn] < mark.nights * 10
+  spec has_sight = (old self).unseen_sight(town_of(mark.barn)) is not none
+  claim result.sum(favor_change) == points(has_sight, 2) - points(is_short, 1)
+  claim result.count(is_sight) == points(has_sight, 1)
+
   supply = purveyance.move_in(edit @grain, @kingdom, mark)
   spread_word(edit @news, [Haul { barn: mark.barn, sacks: supply.found }] + supply.foraged, @now)
   var events: List<Event> = [:moved_in(mark, supply.found, supply.shortfall)]
@@ -195,6 +215,12 @@ fn World.move_in(edit self, mark: Mark) -> List<Event> {
 fn World.dine(edit self, night: Night) -> List<Event> {
   claim @now == old @now and @court == old @court
   claim every barn in 0..barn_count { @grain.stored[barn] <= (old @grain).stored[barn] }
+
+  claim result.sum(favor_change)
+    == -points(night is :unlodged, 1)
+      - points(court_total(@grain) > court_total(old @grain), 1)
+      - points(@grain.eaten - (old @grain).eaten < 10, 2)
+  claim result.count(is_sight) == 0
 
   dinner = purveyance.dine(edit @grain, @kingdom, @court.town, night is :last_of_stay)
   spread_word(edit @news, dinner.foraged, @now)
