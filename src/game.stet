@@ -127,6 +127,25 @@ pub fn Game.begin(edit self, order: Order) {
     @activity is some(:riding(road, 0)) and road.to == town
   }
 
+  // No door gets a second mark while its first is waiting.
+  claim if succeeds and order is :chalk(door, _) {
+    not (old @world).court.is_chalked(3 * @town + door)
+  }
+
+  // The officer pays just what was offered, and only for a deal that's done.
+  claim @favor == old @favor
+  claim if succeeds and order is :offer(deal, crowns) and (old self).would_accept(deal, crowns) {
+    @crowns == old @crowns - crowns and is_done(deal, @town, old @world, @world)
+  } else if succeeds and order is :unload(door, sacks) {
+    @crowns == old @crowns
+      and is_unloaded(3 * @town + door, sacks, (old @world).grain, @world.grain)
+      and @world.sworn == (old @world).sworn
+  } else {
+    @crowns == old @crowns
+      and @world.grain == (old @world).grain
+      and @world.sworn == (old @world).sworn
+  }
+
   // A town that sells grain keeps enough for winter, even if the court empties its chalked barns.
   claim if @world.grain.on_mules > (old @world).grain.on_mules { to_spare(@world, @town) >= 0 }
 
@@ -141,6 +160,31 @@ pub fn Game.begin(edit self, order: Order) {
   }
 
   @recount(@town)
+}
+
+spec fn is_done(deal: Deal, town: TownId, before: World, after: World) -> Bool {
+  match deal {
+    :oath => after.grain == before.grain and every other: TownId {
+      after.sworn.has(other) == (other == town or before.sworn.has(other))
+    }
+    :open_pit => after.sworn == before.sworn and every barn in 3 * town..3 * town + 3 {
+      after.grain.hidden[barn] == 0
+        and after.grain.stored[barn] == before.grain.stored[barn] + before.grain.hidden[barn]
+    }
+    :buy_grain => after.sworn == before.sworn
+      and after.grain.hidden == before.grain.hidden
+      and after.grain.on_mules == before.grain.on_mules + on_sale(before, town)
+      and every barn in 3 * town..3 * town + 3 {
+        after.grain.stored[barn] == before.grain.stored[barn]
+          or unpromised(before, barn) == in_fullest_unchalked(before, town) > 0
+      }
+  }
+}
+
+spec fn is_unloaded(barn: BarnId, sacks: Size, before: Grain, after: Grain) -> Bool {
+  after.on_mules == before.on_mules - sacks
+    and after.stored == before.stored.with_item_at(barn, before.stored[barn] + sacks)
+    and after.hidden == before.hidden
 }
 
 spec fn moves_sacks_only_in(town: TownId, before: Grain, after: Grain) -> Bool {
@@ -221,10 +265,16 @@ pub fn Game.asking_price(self, deal: Deal) -> Size {
   reeve.asking_price(deal, @sacks_in(deal), @world.is_afraid(@town))
 }
 
+fn Game.would_accept(self, deal: Deal, crowns: Size) -> Bool {
+  host = @world.kingdom.towns[@town].reeve
+  host.accepts(crowns, @asking_price(deal), @offended.has(@town))
+}
+
 // An offer that's taken costs only its crowns, and one that's turned down costs only a watch.
 fn Game.haggle(edit self, deal: Deal, crowns: Size) {
-  host = @world.kingdom.towns[@town].reeve
-  if not host.accepts(crowns, @asking_price(deal), @offended.has(@town)) {
+  claim moves_sacks_only_in(@town, (old @world).grain, @world.grain)
+
+  if not @would_accept(deal, crowns) {
     _ = @offended.add(@town)
     @activity = :arguing
     return

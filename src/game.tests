@@ -59,6 +59,21 @@ test "a low offer costs a watch, and then only the full price will do" {
   expect game.begin(:offer(:oath, 5)) fails :already_sworn
 }
 
+test "each reeve has his own lowest price, and takes offense only for himself" {
+  var realm = high_street()
+  realm.towns[1].reeve.lowest_percent = 40
+  var game = Game.new(realm)
+  play(edit game, [:inspect, :offer(:oath, 2), :ride(1), :inspect, :offer(:oath, 2)])
+  expect game.world.sworn.keys() == [1] and game.crowns == 28
+}
+
+test "the officer can spend the last crown" {
+  var game = Game.new(high_street())
+  play(edit game, [:inspect, :offer(:oath, 30)])
+  expect game.crowns == 0
+  expect game.begin(:offer(:buy_grain, 1)) fails :cannot_pay
+}
+
 test "a warned reeve opens his pit, at double the price" {
   var game = Game.new(high_street())
   play(edit game, [:ride(1), :chalk(0, 2), :ride(2), :inspect])

@@ -22,6 +22,13 @@ const sale_sacks_per_crown = 2
 
 // Everything costs double once the town has been warned.
 pub fn asking_price(deal: Deal, sacks: Size, is_afraid: Bool) -> Size {
+  claim result
+    == (if is_afraid { 2 } else { 1 }) * match deal {
+      :oath => 5
+      :open_pit => (sacks + 4) / 5
+      :buy_grain => (sacks + 1) / 2
+    }
+
   price = match deal {
     :oath => oath_price
     :open_pit => sacks.ceil_div(pit_sacks_per_crown)
@@ -34,6 +41,7 @@ pub fn asking_price(deal: Deal, sacks: Size, is_afraid: Bool) -> Size {
 // A reeve who has turned down one offer won't haggle again.
 pub fn Reeve.accepts(self, offer: Size, asked: Size, is_offended: Bool) -> Bool {
   claim if offer >= asked { result }
+  claim if is_offended { result == (offer >= asked) }
 
   offer * 100 >= asked * if is_offended { 100 } else { @lowest_percent }
 }
