@@ -127,11 +127,24 @@ pub fn reckoning(tour: Game, outcome: Outcome) {
   }
 }
 
-fn score(tour: Game) -> Size { 10 * tour.favor + tour.crowns }
+fn score(tour: Game) -> Size {
+  claim result - tour.crowns == 10 * tour.favor
+
+  10 * tour.favor + tour.crowns
+}
 
 table honor(points: Size) -> Str {
   0..=59    => "Yeoman of the Chalk"
   60..=99   => "Gentleman Harbinger"
   100..=129 => "Knight Harbinger"
   else      => "Lord Steward of the Household"
+}
+
+test honor {
+  59  => "Yeoman of the Chalk"
+  60  => "Gentleman Harbinger"
+  99  => "Gentleman Harbinger"
+  100 => "Knight Harbinger"
+  129 => "Knight Harbinger"
+  130 => "Lord Steward of the Household"
 }
