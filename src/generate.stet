@@ -35,14 +35,26 @@ const reeve_names = [
 // A place on the grid. Columns count in halves, since every other row is shifted by half a column.
 data Plot { half_column: Int, row: Int }
 
+// Whether a town starts with more than it needs for the winter.
+spec fn has_spare_grain(towns: [Town], harvest: [Size], town: Int) -> Bool {
+  0 <= town < towns.size
+    and 3 * town + 2 < harvest.size
+    and harvest[3 * town] + harvest[3 * town + 1] + harvest[3 * town + 2] > towns[town].winter_need
+}
+
 pub fn kingdom_from(seed: Int) -> Kingdom {
+  claim every town in 0..town_count { has_spare_grain(result.towns, result.harvest, town) }
+
   var rng = random.new(seed), towns = List<Town>(), harvest = List<Size>()
   plots = grid()
   names = town_names(edit rng)
   reeves = appoint_reeves(seed)
   for id, plot in plots {
+    invariant towns.size == id and harvest.size == 3 * id
+    invariant every town in 0..id { has_spare_grain(towns, harvest, town) }
+
     land = rng.choice(Land.all) else panic("there are kinds of land")
-    barns = barn_sizes.map(((least, most)) => rng.between(least, most) * land.harvest_percent / 100)
+    barns = fill_barns(land, edit rng)
     winter_need = barns.sum() * rng.between(least_need_percent, most_need_percent) / 100
     towns.push(Town {
       name: names[id],
@@ -52,7 +64,7 @@ pub fn kingdom_from(seed: Int) -> Kingdom {
       reeve: reeves[id],
     })
 
-    for sacks in barns { harvest.push(sacks) }
+    harvest.append(barns)
   }
 
   roads = lay_roads(plots, towns, edit rng)
@@ -60,6 +72,17 @@ pub fn kingdom_from(seed: Int) -> Kingdom {
   elsewhere = List.filled_by(town_count, id => id).filter(id => id != capital)
   for index, id in rng.sample(elsewhere, Sight.all.size) { towns[id].sight = Sight.all[index] }
   Kingdom { towns, roads, capital, harvest }
+}
+
+fn fill_barns(land: Land, edit rng: Rng) -> List<Size> {
+  claim result.size == 3 and result.all(sacks => sacks > 0)
+
+  var barns = List<Size>()
+  for (least, most) in barn_sizes {
+    barns.push(rng.between(least, most) * land.harvest_percent / 100)
+  }
+
+  barns
 }
 
 fn grid() -> List<Plot> {
