@@ -96,6 +96,8 @@ pub fn Court.marks_ahead(self) -> [Mark] { @marks[@reached..] }
 
 // Whether a door has a mark that the court has yet to reach.
 pub fn Court.is_chalked(self, barn: BarnId) -> Bool {
+  claim result == any place in @reached..@marks.size { @marks[place].barn == barn }
+
   @marks_ahead().any(mark => mark.barn == barn)
 }
 

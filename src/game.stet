@@ -86,7 +86,25 @@ fn Game.road_to(self, town: TownId) -> Road? {
   @world.kingdom.roads.first_where(road => road.from == @town and road.to == town)
 }
 
+spec fn is_allowed(tour: Game, order: Order) -> Bool {
+  (state, here) = (tour.world, tour.town)
+  tour.favor > 0 and state.now < 30 * 3 and tour.activity is none and match order {
+    :ride(town) => state.kingdom.roads.any(road => road.from == here and road.to == town)
+    :inspect => not tour.counts.has(here)
+    :chalk(door, _) => not state.court.is_chalked(3 * here + door)
+    :offer(deal, crowns) => tour.counts.has(here) and crowns <= tour.crowns and match deal {
+      :oath => not state.sworn.has(here)
+      :open_pit => state.grain.hidden[3 * here..3 * here + 3].sum() > 0
+      :buy_grain => on_sale(state, here) > 0
+    }
+    :unload(_, sacks) => sacks <= state.grain.on_mules
+    :wait => true
+  }
+}
+
 pub fn Game.refusal(self, order: Order) -> Refusal? {
+  claim (result is none) == is_allowed(self, order)
+
   if @outcome() is not none { return :tour_is_over }
   if @activity is not none { return :busy }
   match order {
@@ -106,6 +124,7 @@ pub fn Game.refusal(self, order: Order) -> Refusal? {
 
 // Carries out an order, or starts to if it takes time.
 pub fn Game.begin(edit self, order: Order) {
+  claim succeeds == is_allowed(old self, order)
   claim if fails { identical(self, old self) }
 
   // A mark goes on a door in the officer's own town, and to the back of the court's queue.
@@ -125,11 +144,6 @@ pub fn Game.begin(edit self, order: Order) {
   // A ride starts at the beginning of a road to the town that was asked for.
   claim if succeeds and order is :ride(town) {
     @activity is some(:riding(road, 0)) and road.to == town
-  }
-
-  // No door gets a second mark while its first is waiting.
-  claim if succeeds and order is :chalk(door, _) {
-    not (old @world).court.is_chalked(3 * @town + door)
   }
 
   // The officer pays just what was offered, and only for a deal that's done.
@@ -273,6 +287,7 @@ fn Game.would_accept(self, deal: Deal, crowns: Size) -> Bool {
 // An offer that's taken costs only its crowns, and one that's turned down costs only a watch.
 fn Game.haggle(edit self, deal: Deal, crowns: Size) {
   claim moves_sacks_only_in(@town, (old @world).grain, @world.grain)
+  claim if (old self).would_accept(deal, crowns) { is_done(deal, @town, old @world, @world) }
 
   if not @would_accept(deal, crowns) {
     _ = @offended.add(@town)
@@ -286,7 +301,12 @@ fn Game.haggle(edit self, deal: Deal, crowns: Size) {
     :open_pit => @world.open_pit(@town)
     :buy_grain => {
       lot = @lot_for_sale() else panic("the order was checked")
+      prove lot.sacks == on_sale(old @world, @town)
+      prove unpromised(old @world, lot.barn) == in_fullest_unchalked(old @world, @town) > 0
       @world.load_mules(lot.barn, lot.sacks)
+
+      // This is the slowest of the three deals to prove, so it gets a search of its own.
+      prove is_done(:buy_grain, @town, old @world, @world)
     }
   }
 }

@@ -30,6 +30,13 @@ test "orders that make no sense are refused" {
   expect game.begin(:chalk(1, 1)) fails :busy
 }
 
+test "a door can be chalked again once the court has been" {
+  var game = Game.new(high_street())
+  play(edit game, [:chalk(0, 1)])
+  while game.world.court.reached == 0 { play(edit game, [:wait]) }
+  expect game.begin(:chalk(0, 1)) succeeds
+}
+
 test "a count goes stale until the officer comes back, or the court takes something" {
   var game = Game.new(high_street())
   play(edit game, [:ride(1), :inspect, :chalk(0, 2), :ride(2), :inspect, :ride(3)])
@@ -94,6 +101,8 @@ test "mules take spare grain to a town that needs it" {
   play(edit game, [:ride(1), :inspect, :unload(2, 7)])
   expect game.counts.get(1)?.stored == [20, 20, 27]
   expect game.begin(:unload(2, 4)) fails :not_on_mules
+  play(edit game, [:unload(0, 3)])
+  expect game.world.grain.on_mules == 0
 }
 
 test "a reeve won't sell his town's winter, or what's behind a chalked door" {

@@ -48,11 +48,12 @@ pub type Outcome = dismissed | hungry_winter | all_fed
 
 // Returns none while the tour goes on.
 pub fn outcome(state: World, favor: Favor) -> Outcome? {
-  claim (result is none) == (favor > 0 and state.now < calendar.winter)
+  claim (result is none) == (favor > 0 and state.now < 30 * 3)
+  claim (result is some(:dismissed)) == (favor == 0)
 
   // The player wins just when the tour is over, the Queen is content and nobody will starve.
   claim (result is some(:all_fed))
-    == (favor > 0 and state.now >= calendar.winter and every town: TownId {
+    == (favor > 0 and state.now >= 30 * 3 and every town: TownId {
       own_sacks(state, town) >= state.kingdom.towns[town].winter_need
     })
 

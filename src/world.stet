@@ -94,6 +94,11 @@ pub fn World.chalk(edit self, mark: Mark) { @court.add_mark(mark) }
 pub fn World.swear_in(edit self, town: TownId) { _ = @sworn.add(town) }
 
 pub fn World.open_pit(edit self, town: TownId) {
+  claim every barn in 3 * town..3 * town + 3 {
+    @grain.hidden[barn] == 0
+      and @grain.stored[barn] == (old @grain).stored[barn] + (old @grain).hidden[barn]
+  }
+
   for barn in barns_of(town) { @grain.dig_up(barn, @grain.hidden[barn]) }
 }
 
