@@ -1,7 +1,8 @@
 // Plays reckless tours, and checks the rules in NOTES.md after every watch. The checks are written
 // from the spec, and work from the barns and the roads alone.
 import random { Rng }
-import ./game { Game, Order }
+import ./court { Mark }
+import ./game { Count, Entry, Game, Order }
 import ./generate
 import ./kingdom { Kingdom, barn_count, town_count }
 import ./reeve { Deal }
@@ -23,8 +24,8 @@ fn all_sacks(state: World) -> Int {
   grain.stored.sum() + grain.hidden.sum() + grain.on_wagons + grain.on_mules + grain.eaten
 }
 
-// Notes when word from `town` would first reach each other town, at two watches a league.
-fn note_word(realm: Kingdom, town: Int, now: Int, edit first_word: Map<Int, Int>) {
+// How far each town is from `town`, by the market roads.
+fn market_leagues(realm: Kingdom, town: Int) -> Map<Int, Int> {
   var leagues = Map.of_pairs([(town, 0)])
   for _ in 0..town_count {
     for road in realm.roads.filter(road => road.kind is :market) {
@@ -33,7 +34,12 @@ fn note_word(realm: Kingdom, town: Int, now: Int, edit first_word: Map<Int, Int>
     }
   }
 
-  for other, distance in leagues {
+  leagues
+}
+
+// Notes when word from `town` would first reach each other town, at two watches a league.
+fn note_word(realm: Kingdom, town: Int, now: Int, edit first_word: Map<Int, Int>) {
+  for other, distance in market_leagues(realm, town) {
     if 0 < distance <= 6 {
       first_word[other] = min(now + 2 * distance, first_word.get(other) else Int.max_value())
     }
@@ -65,8 +71,80 @@ fn audit_watch(before: World, after: World, edit first_word: Map<Int, Int>) {
   }
 }
 
-test "the rules hold whatever the officer does" (seed: Int, luck: u32) {
-  var tour = Game.new(generate.kingdom_from(seed)), rng = random.new(luck)
+fn sacks_lost(before: World, after: World, barn: Int) -> Int {
+  before.grain.stored[barn]
+    + before.grain.hidden[barn]
+    - after.grain.stored[barn]
+    - after.grain.hidden[barn]
+}
+
+// The chronicle tells of every sack that was taken, every feast, and every town that took fright.
+fn audit_chronicle(before: World, after: World, entries: [Entry]) {
+  var taken = List.filled(barn_count, 0), feast = 0, warned = List<Int>()
+  for entry in entries {
+    expect entry.at == after.now
+    match entry.event {
+      :moved_in(mark, found, _) => taken[mark.barn] += found
+      :foraged(haul) => taken[haul.barn] += haul.sacks
+      :feasted(sacks) => feast += sacks
+      :warned(town, about) => {
+        warned.push(town)
+        leagues =
+          market_leagues(after.kingdom, about).get(town) else panic("markets join all towns")
+        expect after.news.emptyings.any(
+          emptying => emptying.town == about and emptying.at + 2 * leagues == after.now
+        )
+      }
+      :saw_sight(town, sight) => {
+        expect town == after.court.town and after.kingdom.towns[town].sight == sight
+      }
+      :wagons_ran_out | :went_hungry | :slept_unlodged => {}
+    }
+  }
+
+  eaten = after.grain.eaten - before.grain.eaten
+  expect feast == if eaten > 10 { eaten } else { 0 }
+  expect taken == List.filled_by(barn_count, barn => sacks_lost(before, after, barn))
+  expect warned == List
+    .filled_by(town_count, town => town)
+    .filter(town => after.is_afraid(town) and not before.is_afraid(town))
+}
+
+fn true_count(state: World, town: Int) -> Count {
+  Count {
+    at: state.now,
+    stored: state.grain.stored[3 * town..3 * town + 3],
+    hidden: state.grain.hidden[3 * town..3 * town + 3].sum(),
+  }
+}
+
+// An inspected town's count is renewed by the officer's presence or the court's, and nothing else.
+fn audit_counts(before: Game, after: Game) {
+  has_moved_in = after.world.court.reached > before.world.court.reached
+  for town in 0..town_count {
+    is_here = town == after.town and after.activity is none
+    is_known = before.counts.has(town) or (is_here and before.activity is some(:inspecting))
+    is_raided = (has_moved_in and town == after.world.court.town)
+      or [0, 1, 2].any(door => sacks_lost(before.world, after.world, 3 * town + door) > 0)
+
+    if is_known and (is_here or is_raided) {
+      expect after.counts.get(town) == true_count(after.world, town)
+    } else {
+      expect after.counts.get(town) == before.counts.get(town)
+    }
+  }
+}
+
+// In a lean year, foragers need several barns at a time, and the court can go hungry.
+table Year | harvest_percent: Int {
+  ordinary | 100
+  lean     | 20
+}
+
+test "the rules hold whatever the officer does" (seed: Int, luck: u32, year: Year) {
+  var realm = generate.kingdom_from(seed)
+  for edit barn in realm.harvest { barn = barn * year.harvest_percent / 100 }
+  var tour = Game.new(realm), rng = random.new(luck)
   var first_word = Map<Int, Int>(), chalked = List<Int>()
   sacks = all_sacks(tour.world)
   while tour.outcome() is none {
@@ -76,9 +154,11 @@ test "the rules hold whatever the officer does" (seed: Int, luck: u32) {
     expect all_sacks(tour.world) == sacks
 
     while tour.is_busy() {
-      before = tour.world
+      before = tour
       tour.pass_watch()
-      audit_watch(before, tour.world, edit first_word)
+      audit_watch(before.world, tour.world, edit first_word)
+      audit_chronicle(before.world, tour.world, tour.chronicle[before.chronicle.size..])
+      audit_counts(before, tour)
     }
   }
 
@@ -87,4 +167,24 @@ test "the rules hold whatever the officer does" (seed: Int, luck: u32) {
   })
 
   expect visited == chalked[..visited.size]
+}
+
+// No verdict ends this tour early, so word piles up from all thirty days.
+test "every town in range is afraid for five days, however much word is abroad" (
+  seed: Int,
+  luck: u32,
+) {
+  var state = World.new(generate.kingdom_from(seed)), rng = random.new(luck)
+  for _ in 0..30 { state.chalk(Mark { barn: rng.below(barn_count), nights: 1 }) }
+  while state.now < 90 { _ = state.pass_watch() }
+
+  expect not state.news.emptyings.is_empty()
+  for emptying in state.news.emptyings {
+    for town, leagues in market_leagues(state.kingdom, emptying.town) {
+      if not 0 < leagues <= 6 { continue }
+      for watch in 0..15 {
+        expect state.news.is_afraid(town, emptying.at + 2 * leagues + watch)
+      }
+    }
+  }
 }
