@@ -1,4 +1,7 @@
+import random
 import ./fixtures { high_street, play }
+import ./game { Order }
+import ./generate
 
 test "a chalked barn doesn't count toward the winter" {
   var tour = Game.new(high_street())
@@ -52,4 +55,78 @@ test "a town is expected to go hungry only for marks that the court will reach b
   play(edit tour, [:ride(9), :chalk(0, 4), :chalk(1, 4), :chalk(2, 4), :ride(10), :chalk(0, 4)])
   play(edit tour, [:inspect, :chalk(1, 1), :chalk(2, 1)])
   expect last_leg(tour).stop.arrives > calendar.winter and not will_go_hungry(tour, 10)
+}
+
+test "a town that will keep exactly its need isn't expected to go hungry" {
+  (need, is_hungry) = each((40, false), (41, true))
+  var realm = high_street()
+  realm.towns[0].winter_need = need
+  var tour = Game.new(realm)
+  play(edit tour, [:inspect, :chalk(0, 1)])
+  expect will_go_hungry(tour, 0) == is_hungry
+}
+
+test "a town that's short already is known to be, without an inspection" {
+  var realm = high_street()
+  realm.towns[5].winter_need = 61
+  expect will_go_hungry(Game.new(realm), 5) and not will_go_hungry(Game.new(realm), 4)
+}
+
+test "a mark that the court reaches in the tour's last watch still counts against the winter" {
+  var realm = high_street()
+  for edit sacks in realm.harvest { sacks = 60 }
+  var tour = Game.new(realm)
+  play(edit tour, [:chalk(0, 4), :chalk(1, 4), :chalk(2, 4), :ride(1)])
+  play(edit tour, [:chalk(0, 4), :chalk(1, 4), :chalk(2, 4), :ride(2), :chalk(0, 2), :ride(3)])
+  play(edit tour, [:inspect, :offer(:oath, 5), :chalk(0, 1)])
+  expect last_leg(tour).stop.arrives == calendar.winter and winter_store(tour, 3) == 120
+}
+
+test "a mark on an empty barn isn't expected to set off a warning" {
+  var realm = high_street()
+  realm.harvest[0] = 0
+  var tour = Game.new(realm)
+  play(edit tour, [:inspect, :chalk(0, 4), :ride(1), :inspect, :chalk(0, 1)])
+  expect last_leg(tour).spirited_away == 0
+}
+
+// Runs the world on, and compares each stay with the forecast until foragers go out.
+fn check_forecast(tour: Game) {
+  legs = forecast(tour).legs
+  var state = copy tour.world, reached = 0
+  while reached < legs.size or state.court.nights_left > 0 {
+    is_lodged = state.court.nights_left > 0
+    events = state.pass_watch()
+    for event in events {
+      :moved_in(mark, found, shortfall) = event else continue
+      leg = legs[reached]
+      expect (leg.stop.mark, leg.stop.arrives) == (mark, state.now)
+      expect (leg.found, leg.barn_shortfall, leg.road_shortfall) == (found, shortfall, 0)
+      reached += 1
+
+      // Foragers go out now, though no event says so if they find nothing.
+      if shortfall > 0 { return }
+    }
+
+    if events.has(:wagons_ran_out) and not is_lodged { expect legs[reached].road_shortfall > 0 }
+    if events.any(event => event is :foraged(_) | :went_hungry) { return }
+    if is_lodged and state.court.nights_left == 0 and reached > 0 {
+      expect legs[reached - 1].wagons_after == state.grain.on_wagons
+    }
+  }
+}
+
+test "the forecast for inspected barns comes true, until foragers go out" (seed: Int, luck: u32) {
+  var tour = Game.new(generate.kingdom_from(seed)), rng = random.new(luck)
+  for _ in 0..12 {
+    var orders: List<Order> = [:inspect, :chalk(rng.below(3), rng.between(1, 2))]
+    if rng.below(4) == 0 { orders.push(:offer(:oath, 10)) }
+    roads = tour.world.kingdom.roads.filter(road => road.from == tour.town)
+    orders.push(:ride(roads[rng.below(roads.size)].to))
+    for order in orders {
+      if tour.refusal(order) is none { play(edit tour, [order]) }
+    }
+
+    check_forecast(tour)
+  }
 }
