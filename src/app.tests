@@ -1,4 +1,6 @@
 import graph
+import ./calendar
+import ./fixtures { high_street, play }
 
 test "the arrow keys can reach every town" (seed: Int) {
   realm = generate.kingdom_from(seed)
@@ -24,4 +26,24 @@ test "Enter rides toward the cursor, a road at a time" {
 
   app.press(:enter)
   expect app.game.town == goal and app.notice.starts_with("Pick another town")
+}
+
+test "a key that's typed as the tour ends doesn't close the last page" {
+  var app = App { ..App.new(7), dialog: none }
+  while app.game.favor > 1 or not calendar.is_dinner_time(app.game.world.now + 1) {
+    app.press(:char(' '))
+    app.animate()
+  }
+
+  app.press(:char(' '))
+  app.press(:char(each('q', 'r')))
+  expect app.game.outcome() == :dismissed and not app.has_quit and app.dialog is none
+}
+
+test "an offer can't be raised above what's in the purse" {
+  var tour = Game.new(high_street())
+  play(edit tour, [:inspect, :offer(:oath, 28)])
+  var app = App { seed: 0, game: tour, cursor: 0, dialog: none }
+  for key in "b3+".chars { app.press(:char(key)) }
+  expect app.dialog == :haggling(:buy_grain, 2)
 }

@@ -43,3 +43,17 @@ test "a route is a chain of roads with no shortcut" (seed: Int, from: TownId, to
     expect route.sum(road => road.leagues) <= first.leagues + rest.sum(road => road.leagues)
   }
 }
+
+test "four towns have a sight, each its own, and the capital has none" (seed: Int) {
+  realm = kingdom_from(seed)
+  expect realm.towns.filter_map(town => town.sight.map(sight => sight.name)).sorted()
+    == ["bear", "maze", "shrine", "spring"]
+  expect realm.towns[realm.capital].sight is none
+}
+
+test "a reeve's temper is a true hint of his lowest price" (seed: Int) {
+  for town in kingdom_from(seed).towns {
+    temper = town.reeve.temper
+    expect temper.least_percent <= town.reeve.lowest_percent <= temper.most_percent
+  }
+}

@@ -126,6 +126,32 @@ test "the last page accounts for every sack, and offers another tour" {
   expect fresh.contains("Day 1 of 30, morning") and fresh.contains("Seed {seed}")
 }
 
+test "the last page counts the sacks on the mules as carried" {
+  var player = Player.new()
+  screen = player.type_keys("ib3\r" + " ".repeat(90))
+  grain = player.app.game.world.grain
+  expect screen.contains(
+    "{grain.hidden.sum()} hidden, {grain.on_wagons + 10} carried and {grain.eaten} eaten."
+  )
+}
+
+test "a town's notes say how far off word is, and show its old count while it hides grain" {
+  var player = Player.new()
+  _ = player.type_keys("i1\rE\ri")
+  (town, counted) =
+    (player.app.game.town, player.app.game.world.grain.stored[3 * player.app.game.town])
+  _ = player.type_keys("F\rE")
+  while player.app.game.world.news.emptyings.is_empty() { _ = player.type_keys(" ") }
+
+  // Elmby is five leagues from Fenley by the market roads.
+  expect player.screen().contains("Word is 10 watches away")
+
+  screen = player.type_keys(" ".repeat(11))
+  expect player.app.game.world.grain.stored[3 * town] == counted - 2
+  expect screen.contains("Warned, and hiding grain!")
+    and screen.contains("1 tithe barn {counted} ▆")
+}
+
 test "c shows what has scrolled out of the chronicle" {
   var player = Player.new()
   expect not player.type_keys(" ".repeat(18)).contains("Day 4: With no mark")

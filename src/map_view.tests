@@ -1,0 +1,42 @@
+import ./fixtures { high_street, play }
+
+fn map_of(tour: Game) -> Frame {
+  var frame = Frame.new((120, 30))
+  draw(edit frame, tour, 17)
+  frame
+}
+
+fn has_ink(frame: Frame, name: Str, style: Style) -> Bool {
+  frame.runs().any(
+    row => row
+      .filter(run => run.style.color == style.color)
+      .map(run => run.text)
+      .join("")
+      .contains(name)
+  )
+}
+
+// The court strips a barn in town 2 at time 15, and word reaches towns 1 and 3 at 19.
+fn after_raid(now: Int) -> Game {
+  var realm = high_street()
+  realm.towns[2].winter_need = 41
+  var tour = Game.new(realm)
+  play(edit tour, [:ride(1), :ride(2), :chalk(0, 2)])
+  while tour.world.now < now { play(edit tour, [:wait]) }
+  tour
+}
+
+test "the map shows each warning that's on the road, and the court" {
+  (now, warnings) = each((14, 0), (16, 2))
+  map = map_of(after_raid(now)).text()
+  expect map.count("!") == warnings and map.count("♛") == 1
+}
+
+test "the map shows which towns are short and which are warned, though none was inspected" {
+  calm = map_of(after_raid(14))
+  expect has_ink(calm, "Town2", palette.unknown) and has_ink(calm, "Town3", palette.unknown)
+
+  map = map_of(after_raid(19))
+  expect has_ink(map, "Town2", palette.bad) and has_ink(map, "Town3", palette.warning)
+  expect has_ink(map, "Town4", palette.unknown)
+}
