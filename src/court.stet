@@ -73,10 +73,8 @@ pub spec fn keeps_to_the_roads(before: Court, after: Court, roads: [Road]) -> Bo
 
 // A court that's free to move in does so in the watch that it gets to its mark's town.
 pub spec fn moves_in_on_arrival(before: Court, after: Court) -> Bool {
-  (after.reached > before.reached)
-    == (before.nights_left == 0
-      and before.marks.get(before.reached) is some(mark)
-      and mark.barn / 3 == after.town)
+  is_there = before.marks.get(before.reached) is some(mark) and mark.barn / 3 == after.town
+  after.reached == before.reached + if is_there and before.nights_left == 0 { 1 } else { 0 }
 }
 
 pub fn Court.new(town: TownId, nights_left: Size = 0) -> Court { Court { town, nights_left } }
