@@ -19,14 +19,14 @@
 - The court starts with three nights in the palace and 50 sacks. The palace isn't one of the capital's barns, and sets off no warning.
 - A tally is one to four nights. Chalk can't be rubbed out, and a door has at most one mark waiting.
 - On the last night of a stay, the court eats all that's over the 20 sacks that its wagons can take away.
-- Foragers strip whole barns, chalked or not: those of the court's own town first, then the nearest, and the fullest among equals. On the road, its town is the last that it passed.
-- Word travels six leagues at most, and a town stays afraid for five days after it last heard any.
+- Foragers strip whole barns, chalked or not: those of the court's own town first, then the nearest, and the fullest among equals. On the road, its town is the last that it passed. They stop once they've made up what was lacking, and what's on the wagons doesn't count toward a tally.
+- Word travels six leagues at most, and a town stays afraid for five days after it last heard any. A barn that the court finds empty sets off none.
 - Each watch, a frightened town hides two sacks from each unchalked barn, and one from each chalked barn unless its reeve has sworn. A calm town brings one back to each unchalked barn.
-- Favor starts at 6 of 10. A short mark, foraging for a dinner and a night with no mark each cost 1, and a hungry night costs 2. At 0 the officer is dismissed, even on the last night.
+- Favor starts at 6 of 10. A short mark, foraging for a dinner and a night with no mark each cost 1, and a hungry night costs 2. Foragers who find nothing add no cost of their own. A watch's gains and losses are added up first. At 0 the officer is dismissed, even on the last night.
 - Four towns have a sight. The first stay in each earns 2 favor and 5 crowns.
 - The officer starts with 30 crowns. A reeve deals only after an inspection. He asks 5 for an oath, which lasts all tour, 1 for every 5 sacks in his pit, and 1 for every 2 that he sells, and double while his town is afraid.
 - Each reeve has a secret lowest price, which his temper hints at. After turning down one offer, he takes only his full price.
-- The mules carry 10 sacks. A reeve sells from his fullest unchalked barn, and only what his town can spare.
-- The map always shows where word and the court are, and which towns are short. A barn's count is as of the officer's last visit, or the last time that the court took from that town.
+- The mules carry 10 sacks. A reeve sells from his fullest unchalked barn, and only what his town can spare, counting its pit but not its chalked barns.
+- The map always shows where word and the court are, and which towns are short. A barn's count is as of the officer's last visit, or the last time that the court moved in at that town or took from it.
 - Forecasts allow for the warnings that the marks will set off, but not for foraging.
 - A win scores 10 for each point of favor and 1 for each crown. A tour isn't saved.

@@ -27,16 +27,41 @@ Word of each emptied barn runs along the market roads, and the towns that hear i
 NOTES.md has the exact numbers.
 
 ## What's proved
+These hold for any orders in any kingdom. Those about time passing are claimed of `Game.pass_watch`, which is the watch that the game runs.
+
+**Sacks**
 - Stored, hidden, carried and eaten sacks always add up to what the tour began with.
-- A village has hidden food only if a warning has arrived there. Every warning came along market roads, at two watches a league, from a town that had an empty barn when it set out.
-- A mark goes to the back of the court's queue, and is never changed or dropped. When the court moves in, it's at the oldest mark that's left, in that mark's town, and it empties that barn.
-- When a mark falls short, foraging goes on until the wagons hold enough for the stay, or every barn within one road is empty. Foragers touch no barn farther off and no pit, and don't go out unless a mark or the wagons fell short.
-- The verdict is a win exactly when winter has come, some favor is left and every town has what it needs.
+- An order moves sacks only between the mules and the barns and pit of the town where you are. The mules never hold more than 10.
+- A reeve sells as much as his town can spare, his fullest unchalked barn holds and the mules have room for, and no more. His town then has enough for winter even without its chalked barns.
+
+**Word**
+- Word sets out from each town that the court has just taken sacks from, in that same watch, and from no other.
+- It keeps to the market roads, takes two watches a league, goes six leagues at most, and never alarms the town that it's about.
+- A village hides food only in the five days after word has arrived there. It hides it and brings it back at just the pace in NOTES.md.
+
+**The court**
+- A mark goes to the back of the court's queue, and is never changed or dropped. When the court moves in, it's at the oldest mark that's left, in that mark's town. It empties that barn, and stays for the tally's nights.
+- The court changes towns only along a road, in just the time that the road takes, and doesn't dawdle when it has a mark to go to.
+- Foragers go out just when a mark falls short of its tally, or the wagons lack a dinner. They strip whole barns within one road of the court, the nearest first and the fullest among equals, and touch no pit. They go on until they've made up what was lacking or nothing is left nearby, and take no barn after that.
+- The court eats 10 sacks a night if it has them, and more only at a farewell feast.
+
+**The officer**
+- You ride only along a road, at a league a watch.
+- Favor and crowns rise and fall by just the amounts in NOTES.md, for what really happened in the watch. A deal costs what you offered, and does what it says.
+- An order is refused just when a rule forbids it, and then changes nothing.
+- No town starts hungry, whatever the seed.
+- The verdict is a win exactly when 30 days have passed, some favor is left and every town has what it needs. It's a dismissal exactly when no favor is left. The score is 10 for each point of favor and 1 for each crown.
+
+## What's checked as the game runs
+- That a route exists, and that the first road of the court's route starts where the court is. Routes come from a library that doesn't claim either, so the proof about the court's roads rests on this check.
+- Indexes and arithmetic that aren't proved safe. A claim says nothing about a call that stops at one of these checks.
 
 ## What's only tested
-- That the court does get to each mark, that word does set out from each emptied town, and that warned villagers do start hiding.
-- That foraging happens around the town where the court is. This and the first three rules above are also checked through whole tours of random orders.
-- Favor, prices, mules, the forecasts, the screen and the keys.
-- That kingdoms are fair. Generated ones are checked for roads to every town and grain to spare, and a simple scripted officer wins seeds 0 to 39 by some route. Nothing guarantees that every seed can be won.
-
-Indexes and arithmetic that aren't proved safe are checked as the game runs.
+- That the court takes the quickest way, and so does get to each mark.
+- That word reaches every town in range, and by the shortest way first.
+- Which offers a reeve takes. His price for a number of sacks is proved, and so is that he takes his full price, and no less once he's offended. That he's asked about the right sacks and the right town's fear is tested, and so are his lowest price and what offends him.
+- That inspecting, waiting and a refused offer each use up a watch.
+- The chronicle and your counts, which are checked against the barns through whole tours of random orders.
+- The forecasts, which are compared with what then happens, up to the first time that foragers go out.
+- The screen and the keys, including that they show the proved numbers and give the orders that you meant.
+- The rest of a fair start. Generated kingdoms are checked for roads to every town and enough to spare for the whole tour, and a simple scripted officer wins seeds 0 to 39 by some route. Nothing guarantees that every seed can be won.
