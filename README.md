@@ -35,7 +35,7 @@ These hold for any orders in any kingdom. Those about time passing are claimed o
 - A reeve sells as much as his town can spare, his fullest unchalked barn holds and the mules have room for, and no more. His town then has enough for winter even without its chalked barns.
 
 **Word**
-- Word sets out from each town that the court has just taken sacks from, in that same watch, and from no other.
+- A town is recorded as emptied just when the court has taken sacks from it, in that same watch. Word sets out only then, and only from there.
 - It keeps to the market roads, takes two watches a league, goes six leagues at most, and never alarms the town that it's about.
 - A village hides food only in the five days after word has arrived there. It hides it and brings it back at just the pace in NOTES.md.
 
@@ -58,7 +58,7 @@ These hold for any orders in any kingdom. Those about time passing are claimed o
 
 ## What's only tested
 - That the court takes the quickest way, and so does get to each mark.
-- That word reaches every town in range, and by the shortest way first.
+- That word does set out from each emptied town, and reaches every town in range by the shortest way first.
 - Which offers a reeve takes. His price for a number of sacks is proved, and so is that he takes his full price, and no less once he's offended. That he's asked about the right sacks and the right town's fear is tested, and so are his lowest price and what offends him.
 - That inspecting, waiting and a refused offer each use up a watch.
 - The chronicle and your counts, which are checked against the barns through whole tours of random orders.
