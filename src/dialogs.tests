@@ -1,11 +1,105 @@
 // Compares what the screen foretells with what then happens.
+import random { Rng }
 import ./fixtures { high_street, play }
+import ./game { Order }
+import ./generate
+import ./world { World }
 
 fn chalking_text(tour: Game, door: Door, nights: Nights) -> Text {
   var session = ui.Session.new((80, 24))
   session
     .render((edit provider) => with ui.View = edit provider { chalking(tour, door, nights) })
     .text()
+}
+
+// This is wide enough for a whole tour's marks.
+fn court_text(tour: Game) -> Text {
+  var session = ui.Session.new((1000, 2))
+  session.render((edit provider) => with ui.View = edit provider { panels.court_rows(tour) }).text()
+}
+
+// Foragers are sent out for a mark either on the road to it, or once the court is there.
+type Stage = road | stay
+
+// Marks are numbered from the tour's first, and the stay in the palace is -1.
+data Foray { mark: Int, stage: Stage }
+
+data Sequel { end: World, first_foray: Foray? }
+
+// What really happens if no more orders are given, until the marks run out or winter comes.
+fn play_out(tour: Game) -> Sequel {
+  var state = copy tour.world, first_foray: Foray? = none
+  while state.now < 90
+      and (state.court.nights_left > 0 or not state.court.marks_ahead().is_empty()) {
+    (next, is_lodged) = (state.court.reached, state.court.nights_left > 0)
+    events = state.pass_watch()
+    if first_foray is not none { continue }
+
+    if events.any(event => event is :moved_in(_, _, shortfall) and shortfall > 0) {
+      first_foray = Foray { mark: next, stage: :stay }
+    } else if events.any(event => event is :wagons_ran_out | :went_hungry) {
+      first_foray = if is_lodged {
+        Foray { mark: next - 1, stage: :stay }
+      } else {
+        Foray { mark: next, stage: :road }
+      }
+    }
+  }
+
+  Sequel { end: state, first_foray }
+}
+
+// In a fat year, the marks can last until winter with no foraging.
+table Year | harvest_percent: Int {
+  lean     | 20
+  ordinary | 100
+  fat      | 500
+}
+
+fn new_tour(seed: Int, year: Year) -> Game {
+  var realm = generate.kingdom_from(seed)
+  for edit barn in realm.harvest { barn = barn * year.harvest_percent / 100 }
+  Game.new(realm)
+}
+
+fn try_to(edit tour: Game, order: Order) {
+  if tour.refusal(order) is none { play(edit tour, [order]) }
+}
+
+fn wander(edit tour: Game, edit rng: Rng) {
+  for _ in 0..rng.below(4) {
+    roads = tour.world.kingdom.roads.filter(road => road.from == tour.town)
+    try_to(edit tour, :ride(roads[rng.below(roads.size)].to))
+  }
+}
+
+test "a new mark's warnings are of just what happens before winter" (
+  seed: Int,
+  luck: u32,
+  year: Year,
+) {
+  var tour = new_tour(seed, year), rng = random.new(luck)
+  for _ in 0..16 {
+    wander(edit tour, edit rng)
+    try_to(edit tour, :inspect)
+    (door, nights) = (rng.below(3), rng.between(1, 4))
+    if tour.refusal(:chalk(door, nights)) is not none { continue }
+
+    (dialog, mark) = (chalking_text(tour, door, nights), tour.world.court.marks.size)
+    play(edit tour, [:chalk(door, nights)])
+    sequel = play_out(tour)
+    foray = sequel.first_foray
+    if foray is some(earlier) and earlier.mark < mark { continue }
+
+    runs_out = foray == Foray { mark, stage: :road }
+    expect dialog.contains("The wagons will run out") == runs_out
+    expect court_text(tour).trim_end().ends_with("(short)") == (foray is not none)
+    if not runs_out { expect dialog.contains("will forage") == (foray is not none) }
+    if foray is none {
+      expect dialog.contains("It leaves with {sequel.end.grain.on_wagons} ")
+        == (sequel.end.now < 90)
+    }
+  }
 }
 
 test "chalking warns of bare wagons on the way to a mark that winter will overtake" {
