@@ -165,6 +165,7 @@ pub fn Court.spend_night(edit self) -> Night {
 }
 
 // A mark that's still to come, and the nights on the road between the stay before and this one.
+// Nights after the tour's end aren't counted.
 pub data Stop { mark: Mark, arrives: Time, road_nights: Size }
 
 pub data Itinerary { stops: List<Stop>, ends: Time }
@@ -178,7 +179,8 @@ pub fn Court.itinerary(self, realm: Kingdom, now: Time) -> Itinerary {
       stops.push(Stop { mark, arrives: time, road_nights: replace(edit road_nights, 0) })
     }
 
-    if calendar.is_dinner_time(time) and court.spend_night() is :on_the_road { road_nights += 1 }
+    if not calendar.is_dinner_time(time) { continue }
+    if court.spend_night() is :on_the_road and time <= calendar.winter { road_nights += 1 }
   }
 
   Itinerary { stops, ends: time }

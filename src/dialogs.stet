@@ -66,11 +66,9 @@ fn chalking(tour: Game, door: Door, nights: Nights) {
       palette.strong,
     )
     ui.label("")
-    if leg.stop.arrives > calendar.winter {
-      ui.text("Winter will come before the court does.", palette.warning)
-    } else {
-      arrival(leg)
-      stay(tour, leg)
+    arrival(leg)
+    if leg.stop.arrives <= calendar.winter {
+      stay(trial, leg)
       panels.winter_row(trial, tour.town)
     }
   })
@@ -83,12 +81,18 @@ fn arrival(leg: outlook.Leg) {
     ""
   }
 
-  ui.text("Due on day {words.day_ending(leg.stop.arrives)}{road}.", palette.plain)
+  if leg.stop.arrives > calendar.winter {
+    ui.text("Winter will come before the court does.", palette.warning)
+  } else {
+    ui.text("Due on day {words.day_ending(leg.stop.arrives)}{road}.", palette.plain)
+  }
+
   if leg.road_shortfall > 0 { ui.text("The wagons will run out on the way!", palette.bad) }
 }
 
-fn stay(tour: Game, leg: outlook.Leg) {
-  if not tour.counts.has(tour.town) {
+// `trial` is the game with the new mark made.
+fn stay(trial: Game, leg: outlook.Leg) {
+  if not trial.counts.has(trial.town) {
     return ui.text("You haven't looked behind this door.", palette.warning)
   }
 
@@ -101,6 +105,8 @@ fn stay(tour: Game, leg: outlook.Leg) {
 
   if leg.barn_shortfall > 0 {
     ui.text("It's {words.sacks(leg.barn_shortfall)} short, so the court will forage!", palette.bad)
+  } else if outlook.forecast(trial).ends >= calendar.winter {
+    ui.text("It stays until winter.", palette.plain)
   } else if leg.wagons_after < ration {
     ui.text(
       "It leaves with {words.sacks(leg.wagons_after)}: too few for a night on the road.",

@@ -30,6 +30,7 @@ pub data Leg {
   found: Size,
   spirited_away: Size,
   // The sacks that the wagons will lack on the way there, and that the barn will lack for the stay.
+  // Nothing is lacking once winter has come.
   road_shortfall: Size,
   barn_shortfall: Size,
   wagons_after: Size,
@@ -51,7 +52,7 @@ pub fn forecast(tour: Game) -> Forecast {
     // A barn that was never counted is taken to hold just enough.
     (found, spirited_away) = barn_on_arrival(tour, news, stop) else (for_stay, 0)
     road_shortfall = max(on_road - wagons, 0)
-    barn_shortfall = max(for_stay - found, 0)
+    barn_shortfall = if stop.arrives <= calendar.winter { max(for_stay - found, 0) } else { 0 }
     wagons = min(max(wagons - on_road, 0) + max(found - for_stay, 0), wagon_room)
     legs.push(Leg {
       stop,
