@@ -74,6 +74,17 @@ test "chalking shows what a mark will lead to, and only Enter makes it" {
   expect player.type_keys("1").contains("That door has your mark on it already.")
 }
 
+test "a town's winter isn't promised when foragers are coming for it" {
+  var player = Player.new()
+  expect not player.type_keys("i1").contains("Foragers may take more")
+  (dialog, notes) = (player.type_keys("++"), player.type_keys("\r"))
+  expect player.type_keys(" ".repeat(10)).contains("Winter: needs 25, keeps 0")
+  for screen in [dialog, notes] {
+    expect screen.contains("Winter: needs 25, keeps 26")
+      and screen.contains("Foragers may take more")
+  }
+}
+
 test "a door can be chalked unseen" {
   var player = Player.new()
   expect player.type_keys("3").contains("You haven't looked behind this door.")
