@@ -119,3 +119,55 @@ test "chalking warns of bare wagons on the way to a mark that winter will overta
   expect text.contains("Winter will come before the court does.")
   expect text.contains("The wagons will run out on the way!")
 }
+
+fn winter_text(tour: Game, town: Int) -> Text {
+  var session = ui.Session.new((28, 2))
+  session
+    .render((edit provider) => with ui.View = edit provider { panels.winter_row(tour, town) })
+    .text()
+}
+
+fn has_unseen_mark(tour: Game) -> Bool {
+  tour.world.court.marks_ahead().any(mark => not tour.counts.has(mark.barn / 3))
+}
+
+fn check_winters(tour: Game) {
+  sequel = play_out(tour)
+  for town in 0..kingdom.town_count {
+    text = winter_text(tour, town)
+    if not text.contains("keeps") { continue }
+
+    if text.contains("Foragers may take more") {
+      expect sequel.first_foray is not none or has_unseen_mark(tour)
+    } else {
+      kept = sequel.end.grain.stored_in(town) + sequel.end.grain.hidden_in(town)
+      expect text.trim_end().ends_with("keeps {kept}")
+    }
+  }
+}
+
+// Doors are chalked unseen here too, and the checks go on after foragers have been out.
+test "what the screen foretells comes true, unless it says that foragers may upset it" (
+  seed: Int,
+  luck: u32,
+  year: Year,
+) {
+  var tour = new_tour(seed, year), rng = random.new(luck)
+  for _ in 0..16 {
+    wander(edit tour, edit rng)
+    if rng.below(5) > 0 { try_to(edit tour, :inspect) }
+    check_winters(tour)
+
+    (door, nights) = (rng.below(3), rng.between(1, 2))
+    if tour.refusal(:chalk(door, nights)) is not none { continue }
+    dialog = chalking_text(tour, door, nights)
+    if dialog.contains("Foragers may go out first") {
+      expect play_out(tour).first_foray is not none or has_unseen_mark(tour)
+    } else {
+      expect play_out(tour).first_foray is none
+    }
+
+    play(edit tour, [:chalk(door, nights)])
+    check_winters(tour)
+  }
+}
