@@ -66,10 +66,14 @@ fn chalking(tour: Game, door: Door, nights: Nights) {
       palette.strong,
     )
     ui.label("")
+    if outlook.forecast(tour).may_forage {
+      ui.text("Foragers may go out first, and upset all this.", palette.warning)
+    }
+
     arrival(leg)
     if leg.stop.arrives <= calendar.winter {
       stay(trial, leg)
-      panels.winter_row(trial, tour.town)
+      panels.winter_rows(trial, tour.town)
     }
   })
 }

@@ -123,7 +123,7 @@ test "chalking warns of bare wagons on the way to a mark that winter will overta
 fn winter_text(tour: Game, town: Int) -> Text {
   var session = ui.Session.new((28, 2))
   session
-    .render((edit provider) => with ui.View = edit provider { panels.winter_row(tour, town) })
+    .render((edit provider) => with ui.View = edit provider { panels.winter_rows(tour, town) })
     .text()
 }
 
@@ -170,4 +170,12 @@ test "what the screen foretells comes true, unless it says that foragers may ups
     play(edit tour, [:chalk(door, nights)])
     check_winters(tour)
   }
+}
+
+test "a town that's short and was never inspected shows what it has now" {
+  var realm = high_street()
+  realm.towns[0].winter_need = 61
+  var tour = Game.new(realm)
+  play(edit tour, [:chalk(0, 1)])
+  expect winter_text(tour, 0).trim_end() == "Winter: needs 61, has 60"
 }

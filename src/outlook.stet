@@ -6,7 +6,7 @@ import ./kingdom { Door, TownId, door_of, town_of }
 import ./news { News }
 import ./purveyance { ration, wagon_room }
 import ./verdict
-import ./world
+import ./world { World }
 
 // Returns what a town will have left once the court has been to its chalked doors, or none if the
 // town hasn't been inspected.
@@ -36,9 +36,17 @@ pub data Leg {
   wagons_after: Size,
 }
 
-pub data Forecast { legs: List<Leg>, ends: Time }
+pub fn Leg.is_short(self) -> Bool { @road_shortfall > 0 or @barn_shortfall > 0 }
 
-// This allows for the warnings that the marks will set off, but not for those that foragers might.
+pub data Forecast {
+  legs: List<Leg>,
+  ends: Time,
+  // Whether foragers may go out before the marks end or winter comes. What they'd take, and the
+  // warnings that they'd set off, are left out of all the figures.
+  may_forage: Bool,
+}
+
+// This allows for the warnings that the marks will set off.
 pub fn forecast(tour: Game) -> Forecast {
   itinerary = tour.world.court.itinerary(tour.world.kingdom, tour.world.now)
   var legs = List<Leg>(), wagons = tour.world.grain.on_wagons, news = copy tour.world.news
@@ -66,7 +74,19 @@ pub fn forecast(tour: Game) -> Forecast {
     if found > 0 { news.spread(town_of(stop.mark.barn), stop.arrives) }
   }
 
-  Forecast { legs, ends: itinerary.ends }
+  may_forage = is_stay_short(tour.world) or legs.any(leg => may_fall_short(tour, leg))
+  Forecast { legs, ends: itinerary.ends, may_forage }
+}
+
+// Whether the wagons will run out where the court is staying now.
+fn is_stay_short(state: World) -> Bool {
+  nights_to_winter = calendar.tour_days - calendar.day_of(state.now) + 1
+  state.grain.on_wagons < min(state.court.nights_left, nights_to_winter) * ration
+}
+
+fn may_fall_short(tour: Game, leg: Leg) -> Bool {
+  is_unseen = not tour.counts.has(town_of(leg.stop.mark.barn))
+  leg.is_short() or (is_unseen and leg.stop.arrives <= calendar.winter)
 }
 
 // Splits a barn's last count into the sacks that the court will find and those that it won't.

@@ -29,7 +29,7 @@ pub fn town_notes(tour: Game, id: TownId) {
     ui.label("  Not inspected yet", palette.faint)
   }
 
-  winter_row(tour, id)
+  winter_rows(tour, id)
   oath = if tour.world.sworn.has(id) { "sworn" } else { town.reeve.temper.name }
   ui.label(if tour.counts.has(id) { "Reeve {town.reeve.name}, {oath}" } else { "" }, palette.plain)
   ui.label("")
@@ -82,15 +82,26 @@ fn barn_row(tour: Game, id: TownId, door: Door) {
   )
 }
 
-pub fn winter_row(tour: Game, id: TownId) {
+pub fn winter_rows(tour: Game, id: TownId) {
   need = tour.world.kingdom.towns[id].winter_need
   shortage = verdict.winter_shortage(tour.world, id)
   match outlook.winter_store(tour, id) {
-    some(store) => ui.label(
-      "Winter: needs {need}, keeps {store}",
-      if store < need { palette.bad } else { palette.good },
-    )
-    none if shortage > 0 => ui.label("Winter: needs {need}, keeps {need - shortage}", palette.bad)
+    some(store) => {
+      may_forage = outlook.forecast(tour).may_forage
+      ui.label(
+        "Winter: needs {need}, keeps {store}",
+        if store < need {
+          palette.bad
+        } else if may_forage {
+          palette.warning
+        } else {
+          palette.good
+        },
+      )
+      if may_forage { ui.label("Foragers may take more", palette.warning) }
+    }
+    // What's behind this town's chalked doors isn't known, so nor is what it will keep.
+    none if shortage > 0 => ui.label("Winter: needs {need}, has {need - shortage}", palette.bad)
     none => ui.label("Winter: needs {need}", palette.plain)
   }
 }
@@ -135,7 +146,7 @@ pub fn court_rows(tour: Game) {
   ]
   for place, leg in plan.legs {
     name = tour.world.kingdom.towns[town_of(leg.stop.mark.barn)].name
-    is_short = leg.road_shortfall > 0 or leg.barn_shortfall > 0
+    is_short = leg.is_short()
     runs.push(Run { text: "{place + 1} ", style: palette.royal })
     runs.push(Run {
       text: "{name} day {words.day_ending(leg.stop.arrives)}{if is_short { " (short)" } else { "" }}  ",
