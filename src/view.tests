@@ -45,6 +45,15 @@ test "a small window asks for more room" {
   expect player.screen().contains("at least 80 by 24")
 }
 
+test "no door is chalked while the window is too small to show it" {
+  var player = Player.new()
+  player.session.resize((70, 20))
+  expect player.type_keys("1\r").contains("at least 80 by 24")
+  player.session.resize((80, 24))
+  expect player.screen().contains("No marks ahead")
+  expect player.type_keys("1\r").contains("1 Fenley day 4")
+}
+
 test "a town's barns are unknown until they're inspected" {
   var player = Player.new()
   expect player.screen().contains("1 tithe barn  ?")
