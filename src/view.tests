@@ -202,6 +202,25 @@ test "no keys break the game, or push anything off the smallest screen" (seed: I
   }
 }
 
+test "no key changes anything that a small window hides" (
+  luck: u32,
+  columns: u8,
+  rows: u8,
+  is_narrow: Bool,
+) {
+  var player = Player.new(), rng = random.new(luck)
+  for _ in 0..rng.below(30) { player.app.press(any_key(edit rng)) }
+  _ = player.type_keys("")
+  before = player.app
+
+  player.session.resize(if is_narrow { (columns % 80, rows) } else { (columns, rows % 24) })
+  for _ in 0..10 {
+    player.session.send_event(:key(any_key(edit rng), :plain))
+    _ = player.screen()
+    expect player.app == before
+  }
+}
+
 test "a tour can be won from the keyboard" {
   var player = Player.new()
   _ = player.type_keys(
