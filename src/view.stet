@@ -34,6 +34,19 @@ const first_steps = "Pick a town with the arrow keys, ride there, and inspect it
   + "Then chalk a door that it can spare, before the court leaves the palace."
 
 pub fn show(edit state: App) {
+  ui.with_size((columns, rows) => {
+    if columns < least_columns or rows < least_rows {
+      ui.text("Please make this window at least {least_columns} by {least_rows}. Ctrl-C quits.")
+    } else {
+      // Orders can't be taken back, so keys count only while the game can be seen.
+      handle_events(edit state)
+      board(state)
+      dialogs.show(state)
+    }
+  })
+}
+
+fn handle_events(edit state: App) {
   ui.intercept_keys(event => {
     :key(key, :plain) = event else return false
     state.press(key)
@@ -42,15 +55,6 @@ pub fn show(edit state: App) {
   })
 
   if state.game.is_busy() and ui.every("watch", watch_time) { state.animate() }
-
-  ui.with_size((columns, rows) => {
-    if columns < least_columns or rows < least_rows {
-      ui.text("Please make this window at least {least_columns} by {least_rows}.")
-    } else {
-      board(state)
-      dialogs.show(state)
-    }
-  })
 }
 
 fn board(state: App) {
