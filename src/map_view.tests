@@ -1,7 +1,11 @@
 import ./fixtures { high_street, play }
+import ./generate
 
-fn map_of(tour: Game) -> Frame {
-  var frame = Frame.new((120, 30))
+// What an 80 by 24 window leaves for the map.
+const smallest = (50, 17)
+
+fn map_of(tour: Game, size: (Int, Int) = (120, 30)) -> Frame {
+  var frame = Frame.new(size)
   draw(edit frame, tour, 17)
   frame
 }
@@ -39,4 +43,12 @@ test "the map shows which towns are short and which are warned, though none was 
   map = map_of(after_raid(19))
   expect has_ink(map, "Town2", palette.bad) and has_ink(map, "Town3", palette.warning)
   expect has_ink(map, "Town4", palette.unknown)
+}
+
+test "word that passes a town leaves its name readable" {
+  var tour = Game.new(generate.kingdom_from(7))
+  play(edit tour, [:chalk(0, 1)])
+  while tour.world.now < 14 { play(edit tour, [:wait]) }
+  map = map_of(tour, smallest).text()
+  expect tour.world.kingdom.towns.all(town => map.contains(town.name))
 }
