@@ -27,7 +27,7 @@
 - The officer starts with 30 crowns. A reeve deals only after an inspection. He asks 5 for an oath, which lasts all tour, 1 for every 5 sacks in his pit, and 1 for every 2 that he sells, and double while his town is afraid.
 - Each reeve has a secret lowest price, which his temper hints at. After turning down one offer, he takes only his full price.
 - The mules carry 10 sacks. A reeve sells from his fullest unchalked barn, and only what his town can spare, counting its pit but not its chalked barns.
-- The map always shows where word and the court are, and which towns are short. A barn's count is as of the officer's last visit, or the last time that the court moved in at that town or took from it.
+- The map always shows where word and the court are, and which towns are short. What's on a road is drawn a little to one side where it would cover something. A barn's count is as of the officer's last visit, or the last time that the court moved in at that town or took from it.
 - Forecasts stop at winter. They allow for the warnings that the marks will set off, and take a barn that wasn't inspected to hold just enough. They leave out foraging, so while the court may have to forage, the screen says so beside a town's winter and a new mark's figures.
 - While the window is too small, the game is paused, and only Ctrl-C and Ctrl-Z work.
 - A win scores 10 for each point of favor and 1 for each crown. A tour isn't saved.

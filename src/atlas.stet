@@ -19,7 +19,12 @@ const braille_blank: u32 = 0x2800
 const braille_dots: [[u32; 2]; 4] = [[0x01, 0x08], [0x02, 0x10], [0x04, 0x20], [0x40, 0x80]]
 
 // A frame that remembers the color of the ground, so that what's put on it needn't hide that.
-pub type Atlas { pub readonly frame: Frame, ground: Map<(Int, Int), Color> = Map() }
+pub type Atlas {
+  pub readonly frame: Frame,
+  ground: Map<(Int, Int), Color> = Map(),
+  // The cells that show more than land or a road.
+  taken: Set<(Int, Int)> = Set(),
+}
 
 pub fn Atlas.new(realm: Kingdom, size: (Int, Int)) -> Atlas {
   var atlas = Atlas { frame: Frame.new(size) }
@@ -36,10 +41,32 @@ pub fn Atlas.cell(self, at: Point) -> (Int, Int) {
   )
 }
 
-pub fn Atlas.put(edit self, column: Int, row: Int, text: Str, style: Style) {
+fn Atlas.paint(edit self, column: Int, row: Int, text: Str, style: Style) {
   for offset, char in text.char_list() {
     background = @ground.get((column + offset, row)) else continue  // It's off the map.
     @frame.put(column + offset, row, "{char}", Style { ..style, background })
+  }
+}
+
+pub fn Atlas.put(edit self, column: Int, row: Int, text: Str, style: Style) {
+  @paint(column, row, text, style)
+  for offset in 0..text.char_count() { _ = @taken.add((column + offset, row)) }
+}
+
+// Puts a symbol as near to a cell as it can go without covering anything, and to the left in a tie.
+pub fn Atlas.put_near(edit self, cell: (Int, Int), symbol: Char, style: Style) {
+  for reach in 1..=max(@frame.columns, @frame.rows) {
+    var free = List<(Int, Int)>()
+    for column in cell.0 - 2 * reach..=cell.0 + 2 * reach {
+      for row in cell.1 - reach..=cell.1 + reach {
+        if @ground.has((column, row)) and not @taken.has((column, row)) { free.push((column, row)) }
+      }
+    }
+
+    // A cell is about twice as tall as it's wide.
+    nearest = free.min_by(((column, row)) => (column - cell.0).pow(2) + (2 * (row - cell.1)).pow(2))
+      else continue
+    return @put(nearest.0, nearest.1, "{symbol}", style)
   }
 }
 
@@ -76,7 +103,7 @@ fn Atlas.draw_land(edit self, realm: Kingdom) {
       roll = shading.noise(vec2(F32(column), F32(row)))
       glyph = if roll < look.density { look.glyphs[(column + row) % 2] } else { " " }
       @ground[(column, row)] = look.ground
-      @put(column, row, glyph, Style { color: look.ink })
+      @paint(column, row, glyph, Style { color: look.ink })
     }
   }
 }
@@ -97,7 +124,7 @@ fn Atlas.draw_roads(edit self, realm: Kingdom) {
     }
 
     for (column, row), code in cells {
-      @put(column, row, "{Char.of(code) else panic("Braille has every pattern of dots")}", style)
+      @paint(column, row, "{Char.of(code) else panic("Braille has every pattern of dots")}", style)
     }
   }
 }

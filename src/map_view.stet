@@ -10,9 +10,11 @@ import ./palette
 pub fn draw(edit frame: Frame, tour: Game, cursor: TownId) {
   var map = Atlas.new(tour.world.kingdom, (frame.columns, frame.rows))
   for town in 0..town_count { draw_town(edit map, tour, town, town == cursor) }
-  draw_warnings(edit map, tour)
-  draw_court(edit map, tour)
+
+  // Each of these steps aside for whatever was drawn before it.
   draw_officer(edit map, tour)
+  draw_court(edit map, tour)
+  draw_warnings(edit map, tour)
   frame.put_frame(0, 0, map.frame)
 }
 
@@ -43,31 +45,37 @@ fn draw_town(edit map: Atlas, tour: Game, id: TownId, is_selected: Bool) {
   }
 }
 
+// Warnings in the same cell share one symbol.
 fn draw_warnings(edit map: Atlas, tour: Game) {
+  var cells = Set<(Int, Int)>()
   for journey in tour.world.news.under_way(tour.world.now) {
     // Counting from 1 keeps a warning that has just set out off its town.
     done = tour.world.now - journey.sets_out + 1
     at = along(tour.world.kingdom, journey.road, done, journey.arrives - journey.sets_out + 1)
-    map.put_at(at, "!", Style { ..palette.warning, reverse: true })
+    _ = cells.add(map.cell(at))
+  }
+
+  for cell in cells {
+    map.put_near(cell, '!', Style { ..palette.warning, reverse: true })
   }
 }
 
+// In a town, the court takes the place of the town's own symbol.
 fn draw_court(edit map: Atlas, tour: Game) {
-  at = match tour.world.court.march {
-    some(march) =>
-      along(tour.world.kingdom, march.road, march.watches_done, court.march_time(march.road))
-    none => tour.world.kingdom.towns[tour.world.court.town].at
+  (realm, style) = (tour.world.kingdom, Style { ..palette.royal, reverse: true })
+  if tour.world.court.march is some(march) {
+    at = along(realm, march.road, march.watches_done, court.march_time(march.road))
+    map.put_near(map.cell(at), '♛', style)
+  } else {
+    map.put_at(realm.towns[tour.world.court.town].at, "♛", style)
   }
-
-  map.put_at(at, "♛", Style { ..palette.royal, reverse: true })
 }
 
-// The officer is drawn a column to the left, so as not to cover a town or the court.
 fn draw_officer(edit map: Atlas, tour: Game) {
-  (column, row) = map.cell(match tour.activity {
+  at = match tour.activity {
     some(:riding(road, done)) => along(tour.world.kingdom, road, done, road.leagues)
     else => tour.world.kingdom.towns[tour.town].at
-  })
+  }
 
-  map.put(column - 1, row, "@", Style { ..palette.rider, reverse: true })
+  map.put_near(map.cell(at), '@', Style { ..palette.rider, reverse: true })
 }
