@@ -141,6 +141,16 @@ pub fn Game.begin(edit self, order: Order) {
   claim @world.now == (old @world).now and @world.news == (old @world).news
   claim is_in_same_place((old @world).court, @world.court)
 
+  // No order lets a sight be seen afresh.
+  claim @world.hosts == (old @world).hosts
+
+  // A reeve takes offense just when he turns an offer down, and never gets over it.
+  spec is_turned_down = order is :offer(deal, crowns) and not (old self).would_accept(deal, crowns)
+  claim every town: TownId {
+    @offended.has(town)
+      == ((old @offended).has(town) or (succeeds and is_turned_down and town == @town))
+  }
+
   // A ride starts at the beginning of a road to the town that was asked for.
   claim if succeeds and order is :ride(town) {
     @activity is some(:riding(road, 0)) and road.to == town
@@ -321,6 +331,10 @@ pub fn Game.pass_watch(edit self) {
   claim watch_rules.misses_no_alarm(old @world, @world)
   claim @favor == min(max(old @favor + watch_rules.favor_earned(old @world, @world), 0), 10)
   claim @crowns == old @crowns + if watch_rules.sees_sight(old @world, @world) { 5 } else { 0 }
+
+  // Time undoes no oath and no offense, and a town that has lodged the court stays a host.
+  claim @world.sworn == (old @world).sworn and @offended == old @offended
+  claim watch_rules.remembers_hosts(old @world, @world)
 
   // The officer rides a league in a watch, and is in a new town only at the end of a road.
   claim if old @activity is some(:riding(road, done)) {

@@ -113,6 +113,15 @@ pub spec fn sees_sight(before: World, after: World) -> Bool {
     and not before.hosts.has(mark.barn / 3)
 }
 
+// A town becomes a host when the court moves in there, and stays one.
+pub spec fn remembers_hosts(before: World, after: World) -> Bool {
+  every town: TownId {
+    after.hosts.has(town)
+      == (before.hosts.has(town)
+        or (after.court.reached != before.court.reached and after.court.town == town))
+  }
+}
+
 // All that the court has had so far.
 pub spec fn court_total(grain: Grain) -> Int { grain.on_wagons + grain.eaten }
 

@@ -112,13 +112,7 @@ pub fn World.pass_watch(edit self) -> List<Event> {
   claim watch_rules.feeds_court(old self, self)
   claim result.sum(favor_change) == watch_rules.favor_earned(old self, self)
   claim result.count(is_sight) == points(watch_rules.sees_sight(old self, self), 1)
-
-  // A town becomes a host when the court moves in there, and stays one.
-  claim every town: TownId {
-    @hosts.has(town)
-      == ((old @hosts).has(town)
-        or (@court.reached != (old @court).reached and @court.town == town))
-  }
+  claim watch_rules.remembers_hosts(old self, self)
 
   // A court that has enough for the rest of its stay takes nothing more, and still has enough.
   claim if 0 < (old @court).nights_left * 10 <= (old @grain).on_wagons {
