@@ -4,6 +4,10 @@
 - **What does the court find?** The spec says that it "eats everything it finds", and also that the player can leave everyone enough for winter. Here a town has three barns, and the court finds all that's behind a chalked door. It opens other doors only when it forages.
 - **When is a town emptied?** Here, whenever the court or its foragers strip one of its barns. If it took all three, a careful player would never set off a warning.
 - **Does an emptied town hide its own food?** Here it doesn't, until word of some other town reaches it, since the spec says that a warning has to travel there.
+- **Should a forecast say what foragers will take?** Here it only says that they may come, since their haul depends on barns that the officer may not have seen. So the map turns a town red only once they've been.
+- **Must every kingdom be winnable?** Here a bad roll is never thrown away. Rule 6's grain to spare rests on long odds, and nothing makes sure of a winning route.
+- **Should the chronicle and the row of marks scroll?** Here `c` shows the last 19 entries, of some 50 in a tour. The row shows as many marks as fit, which is about four at 80 columns, so a later mark's "(short)" is out of sight.
+- **Should the map work without color?** Here only color tells a warned or short town from the rest, so with NO_COLOR the player has to read each town's notes.
 
 ## Rules that must always hold
 1. Every sack is stored, hidden, carried or eaten. None appears and none vanishes.

@@ -22,7 +22,7 @@ Word of each emptied barn runs along the market roads, and the towns that hear i
 | `b` | Bargain with the reeve: for an oath, to open his pit, or for grain |
 | `u` | Unload your mules into a barn |
 | Space | Wait for one watch, which is a third of a day |
-| `c`, `?`, `q` | Chronicle, help, quit |
+| `c`, `?`, `q` | The latest of the chronicle, help, quit |
 
 NOTES.md has the exact numbers.
 
@@ -47,7 +47,8 @@ These hold for any orders in any kingdom. Those about time passing are claimed o
 
 **The officer**
 - You ride only along a road, at a league a watch.
-- Favor and crowns rise and fall by just the amounts in NOTES.md, for what really happened in the watch. A deal costs what you offered, and does what it says.
+- Favor and crowns rise and fall by just the amounts in NOTES.md, for what really happened in the watch. A sight pays only once.
+- A deal costs what you offered, and does what it says. An oath lasts all tour. A reeve takes offense just when he turns you down, and stays offended.
 - An order is refused just when a rule forbids it, and then changes nothing.
 - No town starts hungry, whatever the seed.
 - The verdict is a win exactly when 30 days have passed, some favor is left and every town has what it needs. It's a dismissal exactly when no favor is left. The score is 10 for each point of favor and 1 for each crown.
@@ -59,9 +60,9 @@ These hold for any orders in any kingdom. Those about time passing are claimed o
 ## What's only tested
 - That the court takes the quickest way, and so does get to each mark.
 - That word does set out from each emptied town, and reaches every town in range by the shortest way first.
-- Which offers a reeve takes. His price for a number of sacks is proved, and so is that he takes his full price, and no less once he's offended. That he's asked about the right sacks and the right town's fear is tested, and so are his lowest price and what offends him.
+- Which offers a reeve takes. His price for a number of sacks is proved, and so is that he takes his full price, and no less once he's offended. That he's asked about the right sacks and the right town's fear is tested, and so is his lowest price.
 - That inspecting, waiting and a refused offer each use up a watch.
 - The chronicle and your counts, which are checked against the barns through whole tours of random orders.
-- The forecasts, which are compared with what then happens, up to the first time that foragers go out.
+- The forecasts, which are compared with what then happens. They leave out what foragers will take, and the screen says when that may matter.
 - The screen and the keys, including that they show the proved numbers and give the orders that you meant.
 - The rest of a fair start. Generated kingdoms are checked for roads to every town and enough to spare for the whole tour, and a simple scripted officer wins seeds 0 to 39 by some route. Nothing guarantees that every seed can be won.
