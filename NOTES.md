@@ -7,7 +7,7 @@
 - **Should a forecast say what foragers will take?** Here it only says that they may come, since their haul depends on barns that the officer may not have seen. So the map turns a town red only once they've been.
 - **Must every kingdom be winnable?** Here a bad roll is never thrown away. Rule 6's grain to spare rests on long odds, and nothing makes sure of a winning route.
 - **Should the chronicle and the row of marks scroll?** Here `c` shows the last 19 entries, of some 50 in a tour. The row shows as many marks as fit, which is about four at 80 columns, so a later mark's "(short)" is out of sight.
-- **Should the map work without color?** Here only color tells a warned or short town from the rest, so with NO_COLOR the player has to read each town's notes.
+- **Should the map work without color?** Here only color tells a warned or short town from an inspected one, so with NO_COLOR the player has to read each town's notes.
 
 ## Rules that must always hold
 1. Every sack is stored, hidden, carried or eaten. None appears and none vanishes.
