@@ -30,7 +30,7 @@ pub type App {
 }
 
 pub fn App.new(seed: Int) -> App {
-  tour = Game.new(generate.kingdom_from(seed))
+  tour = Game.new(generate.kingdom_from(seed), generate.letters_from(seed))
   App { seed, cursor: tour.town, game: tour }
 }
 

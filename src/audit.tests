@@ -98,7 +98,7 @@ fn audit_chronicle(before: World, after: World, entries: [Entry]) {
       :saw_sight(town, sight) => {
         expect town == after.court.town and after.kingdom.towns[town].sight == sight
       }
-      :wagons_ran_out | :went_hungry | :slept_unlodged => {}
+      :wagons_ran_out | :went_hungry | :slept_unlodged | :wrote(_) => {}
     }
   }
 

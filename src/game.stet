@@ -2,6 +2,7 @@
 import ./calendar { Time }
 import ./court { Court, Mark, Nights }
 import ./grain { Grain }
+import ./guests { Letter }
 import ./kingdom { BarnId, Door, Kingdom, Road, TownId, barn_at, barn_count, barns_of, town_of }
 import ./purveyance { Haul }
 import ./reeve { Deal }
@@ -55,8 +56,15 @@ pub type Game {
   pub readonly offended: Set<TownId> = Set(),
   pub readonly counts: Map<TownId, Count> = Map(),
   pub readonly chronicle: List<Entry> = [],
+  // All of the tour's letters. This is private, and the world hears of each only when it comes, so
+  // no screen or forecast can give one away.
+  post: List<Letter>,
 }
   claim @world.grain.on_mules <= 10
+
+  // No party is expected until its letter has come.
+  claim every letter in @world.guests.letters { @post.has(letter) and letter.day * 3 <= @world.now }
+  claim every method { @post == old @post }
 
   // The officer rides only along one of the kingdom's roads, from the town where it begins.
   claim if @activity is some(:riding(road, done)) {
@@ -70,11 +78,11 @@ pub type Game {
       and @world.court.marks[..(old @world).court.marks.size] == (old @world).court.marks
   }
 
-pub fn Game.new(take realm: Kingdom) -> Game {
+pub fn Game.new(take realm: Kingdom, post: [Letter] = []) -> Game {
   claim result.favor == 6 and result.crowns == 30
   claim result.world.grain.on_wagons == 50 and result.world.court.nights_left == 3
 
-  Game { town: realm.capital, world: World.new(realm) }
+  Game { town: realm.capital, world: World.new(realm), post }
 }
 
 pub fn Game.outcome(self) -> Outcome? { verdict.outcome(@world, @favor) }
@@ -141,8 +149,9 @@ pub fn Game.begin(edit self, order: Order) {
   claim @world.now == (old @world).now and @world.news == (old @world).news
   claim is_in_same_place((old @world).court, @world.court)
 
-  // No order lets a sight be seen afresh.
+  // No order lets a sight be seen afresh, or invites a party or puts one off.
   claim @world.hosts == (old @world).hosts
+  claim @world.guests == (old @world).guests
 
   // A reeve takes offense just when he turns an offer down, and never gets over it.
   spec is_turned_down = order is :offer(deal, crowns) and not (old self).would_accept(deal, crowns)
@@ -332,6 +341,10 @@ pub fn Game.pass_watch(edit self) {
   claim @favor == min(max(old @favor + watch_rules.favor_earned(old @world, @world), 0), 10)
   claim @crowns == old @crowns + if watch_rules.sees_sight(old @world, @world) { 5 } else { 0 }
 
+  // Each letter comes as its day ends, and at no other time.
+  claim @world.guests.letters
+    == (old @world).guests.letters + @post.filter(letter => letter.day * 3 == @world.now)
+
   // Time undoes no oath and no offense, and a town that has lodged the court stays a host.
   claim @world.sworn == (old @world).sworn and @offended == old @offended
   claim watch_rules.remembers_hosts(old @world, @world)
@@ -352,6 +365,7 @@ pub fn Game.pass_watch(edit self) {
 
   events = @world.pass_watch()
   for event in events { @record(event) }
+  @deliver_letters()
   @favor = (@favor + events.sum(verdict.favor_change)).clamp(0, most_favor)
   match @activity.take() {
     some(:riding(road, done)) if done + 1 < road.leagues => @activity = :riding(road, done + 1)
@@ -365,6 +379,12 @@ pub fn Game.pass_watch(edit self) {
 
 pub fn Game.finish_activity(edit self) {
   while @is_busy() { @pass_watch() }
+}
+
+fn Game.deliver_letters(edit self) {
+  letters = @post.filter(letter => letter.arrives() == @world.now)
+  @world.receive(letters)
+  for letter in letters { @record(:wrote(letter)) }
 }
 
 // The court's clerks send a new count of any town that they take from.

@@ -152,3 +152,14 @@ test "a sight pleases the Queen when she first lodges there, and only then" {
   expect game.favor == verdict.starting_favor + 2 and game.crowns == starting_crowns + sight_reward
   expect game.world.unseen_sight(1) == :maze and game.world.unseen_sight(2) is none
 }
+
+test "a letter comes as its day ends, even to an officer on the road" {
+  letter = Letter { day: 1, party: "Bishop", banquet: 8 }
+  var game = Game.new(high_street(), [letter])
+  play(edit game, [:ride(1)])
+  expect game.world.guests.letters == [] and game.chronicle == []
+
+  play(edit game, [:ride(2), :ride(3), :ride(4)])
+  expect game.world.guests.letters == [letter] and letter.due_day() == 6
+  expect game.chronicle == [Entry { at: 3, event: :wrote(letter) }]
+}

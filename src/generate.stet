@@ -1,6 +1,7 @@
-// Makes a kingdom from a seed.
+// Makes a kingdom, and the letters of its tour, from a seed.
 import graph
 import random { Rng }
+import ./guests { Letter }
 import ./kingdom { Kingdom, Land, Leagues, Point, Road, RoadKind, Sight, Town, TownId, town_count }
 import ./reeve { Reeve, Temper }
 
@@ -31,6 +32,13 @@ const reeve_names = [
   "Odo", "Wat", "Hamo", "Giles", "Osric", "Drogo", "Piers", "Col", "Ralf", "Simkin", "Hob", "Jory",
   "Edric", "Baldwin", "Fulk", "Ivo", "Noll", "Tibalt",
 ]
+
+// The first and the last day on which each letter may come.
+const letter_days = [(9, 11), (13, 15), (17, 19), (21, 23)]
+const least_banquet = 6
+const most_banquet = 10
+
+const parties = ["Abbess", "Admiral", "Bishop", "Dowager", "Duchess", "Earl", "Envoy", "Legate"]
 
 // A place on the grid. Columns count in halves, since every other row is shifted by half a column.
 data Plot { half_column: Int, row: Int }
@@ -72,6 +80,26 @@ pub fn kingdom_from(seed: Int) -> Kingdom {
   elsewhere = List.filled_by(town_count, id => id).filter(id => id != capital)
   for index, id in rng.sample(elsewhere, Sight.all.size) { towns[id].sight = Sight.all[index] }
   Kingdom { towns, roads, capital, harvest }
+}
+
+// These have a stream of random numbers to themselves, so they change nothing in the kingdom.
+pub fn letters_from(seed: Int) -> List<Letter> {
+  claim result.size == 4
+  claim every place, letter in result {
+    9 + 4 * place <= letter.day <= 11 + 4 * place and 6 <= letter.banquet <= 10
+  }
+
+  var rng = random.stream(seed, 2), letters = List<Letter>()
+  names = rng.sample(parties, letter_days.size)
+  for place, (first, last) in letter_days {
+    letters.push(Letter {
+      day: rng.between(first, last),
+      party: names[place],
+      banquet: rng.between(least_banquet, most_banquet),
+    })
+  }
+
+  letters
 }
 
 fn fill_barns(land: Land, edit rng: Rng) -> List<Size> {

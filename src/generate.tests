@@ -57,3 +57,16 @@ test "a reeve's temper is a true hint of his lowest price" (seed: Int) {
     expect temper.least_percent <= town.reeve.lowest_percent <= temper.most_percent
   }
 }
+
+test "a seed always gives the same letters, from four different parties" (seed: Int) {
+  letters = letters_from(seed)
+  expect letters == letters_from(seed)
+  expect Set.of(letters.map(letter => letter.party)).size == 4
+}
+
+test "letters come on every day and with every banquet that the rules allow" {
+  letters = List.filled_by(100, seed => seed).flat_map(seed => letters_from(seed))
+  expect Set.of(letters.map(letter => Int(letter.day))).keys().sorted()
+    == [9, 10, 11, 13, 14, 15, 17, 18, 19, 21, 22, 23]
+  expect Set.of(letters.map(letter => letter.banquet)).keys().sorted() == [6, 7, 8, 9, 10]
+}

@@ -175,6 +175,8 @@ pub fn chronicle_row(tour: Game, entry: Entry) {
     palette.good
   } else if entry.event is :warned(_, _) {
     palette.faint
+  } else if entry.event is :wrote(_) {
+    palette.gold
   } else {
     palette.plain
   }

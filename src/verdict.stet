@@ -14,7 +14,7 @@ pub fn favor_change(event: Event) -> Int {
     :wagons_ran_out | :slept_unlodged => -1
     :went_hungry => -2
     :saw_sight(_, _) => 2
-    :warned(_, _) | :foraged(_) | :feasted(_) => 0
+    :warned(_, _) | :foraged(_) | :feasted(_) | :wrote(_) => 0
   }
 }
 

@@ -34,6 +34,8 @@ pub fn describe(realm: Kingdom, event: Event) -> Text {
     :feasted(eaten) => "The wagons can't take it all, so a farewell feast eats {sacks(eaten)}."
     :went_hungry => "The Queen goes to bed hungry."
     :slept_unlodged => "With no mark to go to, the Queen sulks in a tent."
+    :wrote(letter) => "A letter! The {letter.party} is due on day {letter.due_day()}, "
+      + "for a banquet of {sacks(letter.banquet)}."
   }
 
   match verdict.favor_change(event) {

@@ -3,6 +3,7 @@
 import ./calendar { Time }
 import ./court { Court, Mark, Night }
 import ./grain { Grain }
+import ./guests { Guests, Letter }
 import ./kingdom { BarnId, Kingdom, Sight, TownId, barn_count, barns_of, town_count, town_of }
 import ./news { Emptying, News }
 import ./purveyance { Haul, ration, wagon_room }
@@ -22,6 +23,7 @@ pub type Event =
   | feasted(sacks: Size)
   | went_hungry
   | slept_unlodged
+  | wrote(Letter)
 
 pub spec fn is_sight(event: Event) -> Bool { event is :saw_sight(_, _) }
 
@@ -31,6 +33,7 @@ pub type World {
   pub readonly grain: Grain,
   pub readonly news: News,
   pub readonly court: Court,
+  pub readonly guests: Guests,
   // The towns whose reeves have sworn that nothing will be taken from behind a chalked door.
   pub readonly sworn: Set<TownId> = Set(),
   // The towns that the court has lodged in.
@@ -79,6 +82,7 @@ pub fn World.new(take realm: Kingdom) -> World {
     grain: Grain.new(realm, provisions),
     news: News.new(realm.roads),
     court: Court.new(realm.capital, palace_nights),
+    guests: Guests.new(),
     kingdom: realm,
   }
 }
@@ -90,6 +94,8 @@ pub fn World.unseen_sight(self, town: TownId) -> Sight? {
 }
 
 pub fn World.chalk(edit self, mark: Mark) { @court.add_mark(mark) }
+
+pub fn World.receive(edit self, letters: [Letter]) { @guests.receive(letters) }
 
 pub fn World.swear_in(edit self, town: TownId) { _ = @sworn.add(town) }
 
