@@ -4,6 +4,7 @@ import random { Rng }
 import ./court { Mark }
 import ./game { Count, Entry, Game, Order }
 import ./generate
+import ./guests { Letter }
 import ./kingdom { Kingdom, barn_count, town_count }
 import ./reeve { Deal }
 import ./world { World }
@@ -80,13 +81,14 @@ fn sacks_lost(before: World, after: World, barn: Int) -> Int {
 
 // The chronicle tells of every sack that was taken, every feast, and every town that took fright.
 fn audit_chronicle(before: World, after: World, entries: [Entry]) {
-  var taken = List.filled(barn_count, 0), feast = 0, warned = List<Int>()
+  var taken = List.filled(barn_count, 0), feast = 0, banquet = 0, warned = List<Int>()
   for entry in entries {
     expect entry.at == after.now
     match entry.event {
       :moved_in(mark, found, _) => taken[mark.barn] += found
       :foraged(haul) => taken[haul.barn] += haul.sacks
       :feasted(sacks) => feast += sacks
+      :banqueted(letter) => banquet += letter.banquet
       :warned(town, about) => {
         warned.push(town)
         leagues =
@@ -98,11 +100,11 @@ fn audit_chronicle(before: World, after: World, entries: [Entry]) {
       :saw_sight(town, sight) => {
         expect town == after.court.town and after.kingdom.towns[town].sight == sight
       }
-      :wagons_ran_out | :went_hungry | :slept_unlodged | :wrote(_) => {}
+      :wagons_ran_out | :went_hungry | :slept_unlodged | :wrote(_) | :snubbed(_) => {}
     }
   }
 
-  eaten = after.grain.eaten - before.grain.eaten
+  eaten = after.grain.eaten - before.grain.eaten - banquet
   expect feast == if eaten > 10 { eaten } else { 0 }
   expect taken == List.filled_by(barn_count, barn => sacks_lost(before, after, barn))
   expect warned == List
@@ -135,16 +137,43 @@ fn audit_counts(before: Game, after: Game) {
   }
 }
 
-// In a lean year, foragers need several barns at a time, and the court can go hungry.
+// Works out from the letters and the court's arrivals all that the chronicle should say of guests.
+fn audit_guests(tour: Game, letters: [Letter]) {
+  var waiting = copy letters, visits = List<Entry>()
+  for entry in tour.chronicle {
+    :moved_in(mark, found, _) = entry.event else continue
+    letter = waiting.first() else break
+    if (entry.at - 1) / 3 + 1 < letter.day + 5 { continue }
+
+    is_fed = found - 10 * mark.nights >= letter.banquet
+    visits.push(Entry {
+      at: entry.at,
+      event: if is_fed { :banqueted(letter) } else { :snubbed(letter) },
+    })
+
+    _ = waiting.remove(0)
+  }
+
+  expect tour.chronicle.filter(entry => entry.event is :banqueted(_) | :snubbed(_)) == visits
+  expect tour.chronicle.filter(entry => entry.event is :wrote(_))
+    == letters
+      .map(letter => Entry { at: 3 * letter.day, event: :wrote(letter) })
+      .filter(entry => entry.at <= tour.world.now)
+}
+
+// In a lean year, foragers need several barns at a time, and the court can go hungry. In a fat
+// one, a reckless officer lasts long enough to meet the guests.
 table Year | harvest_percent: Int {
   ordinary | 100
   lean     | 20
+  fat      | 200
 }
 
 test "the rules hold whatever the officer does" (seed: Int, luck: u32, year: Year) {
   var realm = generate.kingdom_from(seed)
   for edit barn in realm.harvest { barn = barn * year.harvest_percent / 100 }
-  var tour = Game.new(realm), rng = random.new(luck)
+  letters = generate.letters_from(seed)
+  var tour = Game.new(realm, letters), rng = random.new(luck)
   var first_word = Map<Int, Int>(), chalked = List<Int>()
   sacks = all_sacks(tour.world)
   while tour.outcome() is none {
@@ -167,6 +196,7 @@ test "the rules hold whatever the officer does" (seed: Int, luck: u32, year: Yea
   })
 
   expect visited == chalked[..visited.size]
+  audit_guests(tour, letters)
 }
 
 // No verdict ends this tour early, so word piles up from all thirty days.

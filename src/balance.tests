@@ -6,16 +6,20 @@ import ./court { most_nights }
 import ./fixtures { play }
 import ./game { Game, Order }
 import ./generate
-import ./kingdom { TownId, barns_of, barns_per_town, town_count, town_of }
+import ./kingdom { BarnId, TownId, barns_of, barns_per_town, door_of, town_count, town_of }
 import ./outlook
-import ./purveyance { ration }
+import ./purveyance { ration, wagon_room }
 import ./verdict { Outcome }
 
 const kingdoms_tried = 40
 
-// Returns the longest stay here that should harm nobody, and leave a dinner for the road.
+// No party is due before day 14.
+fn may_have_guests(leg: outlook.Leg) -> Bool { leg.stop.arrives > 13 * calendar.watches_per_day }
+
+// Returns the longest stay here that should harm nobody, and leave a dinner for the road. If he
+// can, he snubs nobody, and leaves the wagons full in case a party writes later.
 fn safe_mark(tour: Game) -> Order? {
-  var best: Order? = none, most_found = 0
+  var best: Order? = none, best_rank = (false, 0)
   for door in 0..barns_per_town {
     if tour.refusal(:chalk(door, 1)) is not none { continue }
     for nights in reverse 1..=most_nights {
@@ -26,9 +30,10 @@ fn safe_mark(tour: Game) -> Order? {
         and leg.wagons_after >= ration
         and store >= tour.world.kingdom.towns[tour.town].winter_need
 
-      if is_safe and leg.found > most_found {
-        (best, most_found) = (:chalk(door, nights), leg.found)
-      }
+      suits_guests = leg.visit?.welcome is not some(:snub(_))
+        and (leg.wagons_after == wagon_room or not may_have_guests(leg))
+      rank = (suits_guests, leg.found)
+      if is_safe and rank > best_rank { (best, best_rank) = (:chalk(door, nights), rank) }
     }
   }
 
@@ -57,9 +62,15 @@ fn try_to(edit tour: Game, order: Order) {
   if tour.refusal(order) is none { play(edit tour, [order]) }
 }
 
+fn load_mules(edit tour: Game) {
+  try_to(edit tour, :offer(:buy_grain, tour.asking_price(:buy_grain)))
+}
+
 type Officer = careful | greedy
 
-// Pays for an oath where the warning would otherwise take much of a barn.
+// Pays for an oath where the warning would otherwise take much of a barn. He tops up each door that
+// a party might come to from his mules, and loads them again if grain is cheap and he can still
+// afford a frightened reeve's oath.
 fn chalk_carefully(edit tour: Game) {
   if tour.refusal(:chalk(0, 1)) is none
       and outlook.last_leg(outlook.with_mark(tour, 0, 1)).spirited_away >= 6 {
@@ -68,8 +79,15 @@ fn chalk_carefully(edit tour: Game) {
 
   for _ in 0..barns_per_town {
     if outlook.forecast(tour).ends >= calendar.winter { return }
-    play(edit tour, [safe_mark(tour) else return])
+    play(edit tour, [safe_mark(tour) else break])
+    leg = outlook.last_leg(tour)
+    sacks = min(tour.world.grain.on_mules, wagon_room - leg.wagons_after)
+    if may_have_guests(leg) {
+      try_to(edit tour, :unload(door_of(leg.stop.mark.barn), sacks))
+    }
   }
+
+  if not tour.world.is_afraid(tour.town) and tour.crowns >= 15 { load_mules(edit tour) }
 }
 
 fn chalk_greedily(edit tour: Game) {
@@ -81,9 +99,39 @@ fn chalk_greedily(edit tour: Game) {
   }
 }
 
+fn ride_time(tour: Game, town: TownId) -> Int {
+  tour.world.kingdom.route(tour.town, town, road => road.leagues).sum(road => road.leagues)
+}
+
+// Returns the first party's door that the mules can get to in time, and the sacks that it lacks for
+// the banquet and the road after it.
+fn errand(tour: Game) -> (BarnId, Size)? {
+  if tour.world.guests.expected().is_empty() { return none }
+  legs = outlook.forecast(tour).legs
+  for place, leg in legs {
+    visit = leg.visit else continue
+    lacking = max(visit.needed - leg.found, 0) + (legs.get(place + 1)?.road_shortfall else 0)
+    is_in_time = tour.world.now + ride_time(tour, town_of(leg.stop.mark.barn)) < leg.stop.arrives
+    if 0 < lacking <= tour.world.grain.on_mules and is_in_time {
+      return (leg.stop.mark.barn, lacking)
+    }
+  }
+
+  none
+}
+
+// Once the marks are made, he rides with grain to any door that a party needs it at.
+fn race_grain(edit tour: Game) {
+  load_mules(edit tour)
+  (barn, sacks) = errand(tour) else return
+  ride_to(edit tour, town_of(barn))
+  try_to(edit tour, :unload(door_of(barn), sacks))
+}
+
 fn play_tour(seed: Int, officer: Officer, attempt: Int = 0) -> Game {
   var rng = random.new(attempt)
-  var tour = Game.new(generate.kingdom_from(seed)), tried = Set<TownId>()
+  var tour = Game.new(generate.kingdom_from(seed), generate.letters_from(seed))
+  var tried = Set<TownId>()
   while tour.outcome() is none and outlook.forecast(tour).ends < calendar.winter {
     town = next_town(tour, tried, edit rng) else break
     _ = tried.add(town)
@@ -95,7 +143,11 @@ fn play_tour(seed: Int, officer: Officer, attempt: Int = 0) -> Game {
     }
   }
 
-  while tour.outcome() is none { play(edit tour, [:wait]) }
+  while tour.outcome() is none {
+    if officer is :careful { race_grain(edit tour) }
+    try_to(edit tour, :wait)
+  }
+
   tour
 }
 
@@ -119,8 +171,8 @@ test "a careful officer can win each of these kingdoms by some route" {
   }
 }
 
-test "a kingdom can spare more than the court's dinners" (seed: Int) {
+test "a kingdom can spare more than the court's dinners and its guests' banquets" (seed: Int) {
   realm = generate.kingdom_from(seed)
   expect realm.harvest.sum() - realm.towns.sum(town => town.winter_need)
-    > calendar.tour_days * ration
+    > calendar.tour_days * ration + generate.letters_from(seed).sum(letter => letter.banquet)
 }

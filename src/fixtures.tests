@@ -1,4 +1,6 @@
+import random { Rng }
 import ./game { Game, Order }
+import ./guests { Day, Letter }
 import ./kingdom { Kingdom, Point, Road, RoadKind, Town, TownId, barn_count, town_count }
 import ./reeve { Reeve }
 
@@ -29,4 +31,33 @@ pub fn play(edit tour: Game, orders: [Order]) {
     tour.begin(order)
     tour.finish_activity()
   }
+}
+
+pub fn wait_until(edit tour: Game, time: Int) {
+  while tour.world.now < time { play(edit tour, [:wait]) }
+}
+
+pub fn letter_from(party: Str, day: Day) -> Letter { Letter { day, party, banquet: 8 } }
+
+// A careless officer seldom lasts until the real letters, so these come within the first 12 days.
+pub fn early_letters(edit rng: Rng) -> List<Letter> {
+  days = List.filled_by(rng.below(5), _ => rng.between(1, 12)).sorted()
+  days.map(day => Letter { day, party: "Duchess", banquet: rng.between(6, 10) })
+}
+
+// The high street, with these barns in town 9.
+pub fn street_with_barns(barns: [Size; 3]) -> Kingdom {
+  var realm = high_street()
+  for door, sacks in barns { realm.harvest[3 * 9 + door] = sacks }
+  realm
+}
+
+// The Bishop is due on day 6. On the morning of day 7, the court will come down the lane with 4
+// sacks, to stay 2 nights at town 9's first barn. It's now day 6, and the officer has counted it.
+pub fn bishop_at_town_9(take realm: Kingdom) -> Game {
+  realm.harvest[0] = 14
+  var tour = Game.new(realm, [letter_from("Bishop", 1)])
+  wait_until(edit tour, 12)
+  play(edit tour, [:chalk(0, 1), :ride(9), :inspect, :chalk(0, 2)])
+  tour
 }

@@ -12,6 +12,7 @@ import ./world { Event, World }
 
 pub const starting_crowns = 30
 pub const sight_reward = 5
+pub const banquet_reward = 5
 pub const mule_room = 10
 
 // What the officer is busy with. Riding takes a watch for each league, and the others take one.
@@ -339,7 +340,11 @@ pub fn Game.pass_watch(edit self) {
   claim watch_rules.are_true_alarms(old @world, @world)
   claim watch_rules.misses_no_alarm(old @world, @world)
   claim @favor == min(max(old @favor + watch_rules.favor_earned(old @world, @world), 0), 10)
-  claim @crowns == old @crowns + if watch_rules.sees_sight(old @world, @world) { 5 } else { 0 }
+  claim @crowns
+    == old @crowns
+      + watch_rules.points(watch_rules.sees_sight(old @world, @world), 5)
+      + watch_rules.points(watch_rules.holds_banquet(old @world, @world), 5)
+  claim watch_rules.admits_guests(old @world, @world)
 
   // Each letter comes as its day ends, and at no other time.
   claim @world.guests.letters
@@ -392,6 +397,7 @@ fn Game.record(edit self, event: Event) {
   @chronicle.push(Entry { at: @world.now, event })
   if event is :moved_in(mark, _, _) { @recount(town_of(mark.barn)) }
   if event is :saw_sight(_, _) { @crowns += sight_reward }
+  if event is :banqueted(_) { @crowns += banquet_reward }
   if event is :foraged(haul) { @recount(town_of(haul.barn)) }
 }
 

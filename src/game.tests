@@ -1,4 +1,6 @@
-import ./fixtures { high_street, play }
+import ./fixtures {
+  bishop_at_town_9, high_street, letter_from, play, street_with_barns, wait_until,
+}
 
 test "riding takes a watch a league, inspecting takes one, and chalking none" {
   var game = Game.new(high_street())
@@ -154,7 +156,7 @@ test "a sight pleases the Queen when she first lodges there, and only then" {
 }
 
 test "a letter comes as its day ends, even to an officer on the road" {
-  letter = Letter { day: 1, party: "Bishop", banquet: 8 }
+  letter = letter_from("Bishop", 1)
   var game = Game.new(high_street(), [letter])
   play(edit game, [:ride(1)])
   expect game.world.guests.letters == [] and game.chronicle == []
@@ -162,4 +164,100 @@ test "a letter comes as its day ends, even to an officer on the road" {
   play(edit game, [:ride(2), :ride(3), :ride(4)])
   expect game.world.guests.letters == [letter] and letter.due_day() == 6
   expect game.chronicle == [Entry { at: 3, event: :wrote(letter) }]
+}
+
+// Passes the morning that begins at `time`, with this much favor and 12 crowns.
+fn after_morning(take game: Game, time: Time, favor: Favor) -> Game {
+  wait_until(edit game, time)
+  (game.favor, game.crowns) = (favor, 12)
+  play(edit game, [:wait])
+  game
+}
+
+test "a door that covers the tally and the banquet feeds the party at once" {
+  var game = bishop_at_town_9(street_with_barns([28, 20, 20]))
+  wait_until(edit game, 18)
+  before = game.world.grain
+  game = after_morning(game, 18, 7)
+  expect before.on_wagons == 4 and game.world.grain.eaten == before.eaten + 8
+  expect (game.world.grain.on_wagons, game.favor, game.crowns) == (24, 8, 17)
+
+  wait_until(edit game, 24)
+  expect game.world.court.nights_left == 0 and game.world.grain.on_wagons == 4
+}
+
+test "a party is snubbed for one sack, whatever is on the wagons or in the pit" {
+  var realm = high_street()
+  for (barn, sacks) in [(6, 33), (7, 22), (8, 7)] { realm.harvest[barn] = sacks }
+  var game = Game.new(realm, [letter_from("Bishop", 3)])
+  play(edit game, [:ride(1), :chalk(0, 2), :ride(2), :chalk(1, 2), :chalk(0, 2)])
+  wait_until(edit game, 21)
+  expect game.world.grain.on_wagons == 20
+
+  game = after_morning(game, 21, 7)
+  expect game.chronicle.last_items(2).map(entry => entry.event)
+    == [:moved_in(Mark { barn: 6, nights: 2 }, 27, 0), :snubbed(letter_from("Bishop", 3))]
+  expect game.world.grain.hidden_in(2) == 15
+  expect (game.world.grain.on_wagons, game.favor, game.crowns) == (47, 5, 12)
+}
+
+test "foragers make up a short tally, and not the banquet" {
+  game = after_morning(bishop_at_town_9(street_with_barns([19, 12, 9])), 18, 7)
+  expect game.chronicle.last_items(3).map(entry => entry.event) == [
+    :moved_in(Mark { barn: 27, nights: 2 }, 19, 1),
+    :foraged(Haul { barn: 28, sacks: 12 }),
+    :snubbed(letter_from("Bishop", 1)),
+  ]
+  expect (game.world.grain.on_wagons, game.favor, game.crowns) == (35, 4, 12)
+}
+
+test "a sight makes up for a snub in the same watch, which would otherwise be the end" {
+  var realm = street_with_barns([27, 20, 20])
+  expect after_morning(bishop_at_town_9(realm), 18, 2).outcome() == :dismissed
+
+  realm.towns[9].sight = :maze
+  game = after_morning(bishop_at_town_9(realm), 18, 1)
+  expect (game.favor, game.crowns) == (1, 17) and game.outcome() is none
+}
+
+// Plays a tour in which the court moves in on day 4, and then on each of `days`, and stays for
+// `last_nights` at the last. Returns the day on which each party joined.
+fn joining_days(letters: [Letter], days: [Int], last_nights: Nights) -> List<(Text, Int)> {
+  var realm = high_street()
+  for edit sacks in realm.harvest { sacks = 200 }  // Word can't make these fall short.
+  var game = Game.new(realm, letters)
+
+  // The marks go on town 0's three doors, then town 1's, and so on. Moving to the next town takes
+  // until that evening.
+  starts = [4] + days
+  for place, day in starts {
+    if place > 0 and place % 3 == 0 { play(edit game, [:ride(place / 3)]) }
+    nights = starts.get(place + 1).map(next => next - day) else last_nights
+    play(edit game, [:chalk(place % 3, nights)])
+  }
+
+  while game.outcome() is none { play(edit game, [:wait]) }
+  expect starts == game.chronicle
+    .filter(entry => entry.event is :moved_in(_, _, _))
+    .map(entry => calendar.day_of(entry.at - 1))
+
+  var joined = List<(Text, Int)>()
+  for entry in game.chronicle {
+    if entry.event is :banqueted(letter) | :snubbed(letter) {
+      joined.push((letter.party, calendar.day_of(entry.at - 1)))
+    }
+  }
+
+  joined
+}
+
+test "a party joins the first mark on or after its due day" {
+  letters = [letter_from("Bishop", 9)]
+  expect joining_days(letters, [7, 10, 13, 16], 1) == [("Bishop", 16)]
+  expect joining_days(letters, [7, 10, 14, 16], 1) == [("Bishop", 14)]
+}
+
+test "a mark takes only the oldest party, and one that finds no mark by winter never comes" {
+  letters = [letter_from("Bishop", 11), letter_from("Earl", 13), letter_from("Abbess", 23)]
+  expect joining_days(letters, [8, 12, 15, 19, 22, 25, 27], 4) == [("Bishop", 19), ("Earl", 22)]
 }

@@ -1,7 +1,8 @@
 // What the officer can expect, going by the last counts. Villagers may have other plans.
 import ./calendar { Time }
-import ./court { Nights, Stop }
+import ./court { Mark, Nights, Stop }
 import ./game { Game }
+import ./guests { Letter }
 import ./kingdom { Door, TownId, door_of, town_of }
 import ./news { News }
 import ./purveyance { ration, wagon_room }
@@ -24,8 +25,15 @@ pub fn will_go_hungry(tour: Game, town: TownId) -> Bool {
       and store < tour.world.kingdom.towns[town].winter_need)
 }
 
+// What a party can expect at its mark. That's unknown if the barn hasn't been inspected.
+pub type Welcome = banquet | snub(lacking: Size) | unknown
+
+// `needed` is the sacks for the tally and the banquet together.
+pub data Visit { letter: Letter, needed: Size, welcome: Welcome }
+
 pub data Leg {
   stop: Stop,
+  visit: Visit?,
   // What should be behind the door when the court opens it, and what will have gone by then.
   found: Size,
   spirited_away: Size,
@@ -41,15 +49,18 @@ pub fn Leg.is_short(self) -> Bool { @road_shortfall > 0 or @barn_shortfall > 0 }
 pub data Forecast {
   legs: List<Leg>,
   ends: Time,
+  // The parties that are expected, and that no mark will take before winter.
+  unplaced: List<Letter>,
   // Whether foragers may go out before the marks end or winter comes. What they'd take, and the
   // warnings that they'd set off, are left out of all the figures.
   may_forage: Bool,
 }
 
-// This allows for the warnings that the marks will set off.
+// This allows for the parties that have written, and the warnings that the marks will set off.
 pub fn forecast(tour: Game) -> Forecast {
   itinerary = tour.world.court.itinerary(tour.world.kingdom, tour.world.now)
   var legs = List<Leg>(), wagons = tour.world.grain.on_wagons, news = copy tour.world.news
+  var guests = copy tour.world.guests
   if tour.world.court.nights_left > 0 {
     wagons = (wagons - tour.world.court.nights_left * ration).clamp(0, wagon_room)
   }
@@ -57,13 +68,18 @@ pub fn forecast(tour: Game) -> Forecast {
   for stop in itinerary.stops {
     (on_road, for_stay) = (stop.road_nights * ration, stop.mark.nights * ration)
 
-    // A barn that was never counted is taken to hold just enough.
-    (found, spirited_away) = barn_on_arrival(tour, news, stop) else (for_stay, 0)
+    // A barn that was never counted is taken to hold just enough for its tally.
+    barn = barn_on_arrival(tour, news, stop)
+    (found, spirited_away) = barn else (for_stay, 0)
+    party = if stop.arrives <= calendar.winter { guests.join(stop.arrives) } else { none }
+    visit = party.map(letter => visit_at(stop.mark, letter, barn.map(sacks => sacks.0)))
+    served = if visit is some(Visit { needed, welcome: :banquet, .. }) { needed } else { for_stay }
     road_shortfall = max(on_road - wagons, 0)
     barn_shortfall = if stop.arrives <= calendar.winter { max(for_stay - found, 0) } else { 0 }
-    wagons = min(max(wagons - on_road, 0) + max(found - for_stay, 0), wagon_room)
+    wagons = min(max(wagons - on_road, 0) + max(found - served, 0), wagon_room)
     legs.push(Leg {
       stop,
+      visit,
       found,
       spirited_away,
       road_shortfall,
@@ -75,7 +91,17 @@ pub fn forecast(tour: Game) -> Forecast {
   }
 
   may_forage = is_stay_short(tour.world) or legs.any(leg => may_fall_short(tour, leg))
-  Forecast { legs, ends: itinerary.ends, may_forage }
+  Forecast { legs, ends: itinerary.ends, unplaced: guests.expected(), may_forage }
+}
+
+fn visit_at(mark: Mark, letter: Letter, found: Size?) -> Visit {
+  needed = purveyance.needed_with_banquet(mark, letter.banquet)
+  welcome: Welcome = match found {
+    none => :unknown
+    some(sacks) => if sacks < needed { :snub(needed - sacks) } else { :banquet }
+  }
+
+  Visit { letter, needed, welcome }
 }
 
 // Whether the wagons will run out where the court is staying now.

@@ -1,5 +1,7 @@
 import random
-import ./fixtures { high_street, play }
+import ./fixtures {
+  early_letters, bishop_at_town_9, high_street, letter_from, play, street_with_barns, wait_until,
+}
 import ./game { Order }
 import ./generate
 
@@ -90,7 +92,37 @@ test "a mark on an empty barn isn't expected to set off a warning" {
   expect last_leg(tour).spirited_away == 0
 }
 
-// Runs the world on, and compares each stay with the forecast until foragers go out.
+test "the forecast takes a banquet off the wagons" {
+  var tour = bishop_at_town_9(street_with_barns([28, 20, 20]))
+  play(edit tour, [:ride(0), :chalk(1, 1)])
+  legs = forecast(tour).legs
+  expect legs[0].visit == Visit { letter: letter_from("Bishop", 1), needed: 28, welcome: :banquet }
+  expect legs[0].wagons_after == 4 and legs[1].road_shortfall == 6 and legs[1].visit is none
+}
+
+test "a party that will be snubbed takes nothing off the wagons, and sends out no foragers" {
+  plan = forecast(bishop_at_town_9(street_with_barns([27, 20, 20])))
+  expect plan.legs[0].visit?.welcome == :snub(1) and plan.legs[0].wagons_after == 11
+  expect not plan.may_forage
+}
+
+test "a party is forecast only once it has written, and is promised nothing at an unseen barn" {
+  var tour = Game.new(high_street(), [letter_from("Bishop", 1), letter_from("Earl", 2)])
+  play(edit tour, [:chalk(0, 2), :chalk(1, 1)])
+  expect forecast(tour).legs.all(leg => leg.visit is none) and forecast(tour).unplaced == []
+
+  wait_until(edit tour, 6)
+  expect forecast(tour).legs.map(leg => leg.visit?.welcome) == [none, :unknown]
+  expect forecast(tour).unplaced == [letter_from("Earl", 2)]
+}
+
+fn foretold_guests(leg: Leg) -> List<world.Event> {
+  visit = leg.visit else return []
+  [if visit.welcome is :banquet { :banqueted(visit.letter) } else { :snubbed(visit.letter) }]
+}
+
+// Runs the world on, and compares each stay with the forecast until foragers go out. No more
+// letters come, since it's the game that delivers them.
 fn check_forecast(tour: Game) {
   legs = forecast(tour).legs
   var state = copy tour.world, reached = 0
@@ -102,6 +134,7 @@ fn check_forecast(tour: Game) {
       leg = legs[reached]
       expect (leg.stop.mark, leg.stop.arrives) == (mark, state.now)
       expect (leg.found, leg.barn_shortfall, leg.road_shortfall) == (found, shortfall, 0)
+      expect events.filter(told => told is :banqueted(_) | :snubbed(_)) == foretold_guests(leg)
       reached += 1
 
       // Foragers go out now, though no event says so if they find nothing.
@@ -117,7 +150,8 @@ fn check_forecast(tour: Game) {
 }
 
 test "the forecast for inspected barns comes true, until foragers go out" (seed: Int, luck: u32) {
-  var tour = Game.new(generate.kingdom_from(seed)), rng = random.new(luck)
+  var rng = random.new(luck)
+  var tour = Game.new(generate.kingdom_from(seed), early_letters(edit rng))
   for _ in 0..12 {
     var orders: List<Order> = [:inspect, :chalk(rng.below(3), rng.between(1, 2))]
     if rng.below(4) == 0 { orders.push(:offer(:oath, 10)) }

@@ -212,6 +212,9 @@ pub fn move_in(edit grain: Grain, realm: Kingdom, mark: Mark) -> Supply {
   Supply { found, shortfall, foraged: forage(edit grain, realm, town_of(mark.barn), shortfall) }
 }
 
+// What has to be behind a door for a party to get its banquet there.
+pub fn needed_with_banquet(mark: Mark, banquet: Size) -> Size { mark.nights * ration + banquet }
+
 pub data Dinner { foraged: List<Haul>, eaten: Size }
 
 // The court dines from its wagons, and forages if they don't hold enough.

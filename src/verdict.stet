@@ -12,7 +12,8 @@ pub fn favor_change(event: Event) -> Int {
   match event {
     :moved_in(_, _, shortfall) => if shortfall > 0 { -1 } else { 0 }
     :wagons_ran_out | :slept_unlodged => -1
-    :went_hungry => -2
+    :went_hungry | :snubbed(_) => -2
+    :banqueted(_) => 1
     :saw_sight(_, _) => 2
     :warned(_, _) | :foraged(_) | :feasted(_) | :wrote(_) => 0
   }

@@ -231,7 +231,7 @@ test "a tour can be won from the keyboard" {
   )
   expect screen.contains("Bread until spring")
     and screen.contains("Every town has enough for winter.")
-  expect screen.contains("With 3♥ and 5 crowns, you score 35. She names you Yeoman of the Chalk.")
+  expect screen.contains("With 2♥ and 15 crowns, you score 35. She names you Yeoman of the Chalk.")
 }
 
 test "the longest random seed fits in the header" {

@@ -2,6 +2,7 @@
 // written out from NOTES.md, so that a slip in one of the code's constants breaks a proof.
 import ./court { Mark }
 import ./grain { Grain }
+import ./guests { Guests, Letter }
 import ./kingdom { BarnId, TownId, barn_count }
 import ./news { Emptying }
 import ./purveyance { is_foraged }
@@ -71,7 +72,35 @@ spec fn nights_before_dinner(before: World, after: World) -> Int {
   if mark_reached(before, after) is some(mark) { mark.nights } else { before.court.nights_left }
 }
 
+// The oldest party that's expected, if the watch that ends at `time` is on or after its due day.
+pub spec fn party_due(guests: Guests, time: Int) -> Letter? {
+  letter = try guests.letters.get(guests.joined)
+  if (time + 2) / 3 >= letter.day + 5 { letter } else { none }
+}
+
+spec fn party_joining(before: World, after: World) -> Letter? {
+  if mark_reached(before, after) is none { none } else { party_due(before.guests, after.now) }
+}
+
+// A party that's due joins just when the court moves in, and a mark takes only the oldest.
+pub spec fn admits_guests(before: World, after: World) -> Bool {
+  after.guests.joined == before.guests.joined + points(party_joining(before, after) is not none, 1)
+}
+
+// A party that joins is fed just when the barn itself covers both the tally and the banquet.
+pub spec fn holds_banquet(before: World, after: World) -> Bool {
+  mark_reached(before, after) is some(mark)
+    and party_joining(before, after) is some(letter)
+    and (tended_barns(before).get(mark.barn) else 0) >= mark.nights * 10 + letter.banquet
+}
+
+spec fn eaten_by_guests(before: World, after: World) -> Int {
+  letter = party_joining(before, after) else return 0
+  points(holds_banquet(before, after), letter.banquet)
+}
+
 // The court eats ten sacks a night if it has them, and on a stay's last night all that's over 20.
+// Nothing else is eaten but a banquet.
 pub spec fn feeds_court(before: World, after: World) -> Bool {
   on_offer = after.grain.on_wagons + eaten(before, after)
   eaten(before, after)
@@ -84,7 +113,10 @@ pub spec fn feeds_court(before: World, after: World) -> Bool {
     }
 }
 
-spec fn eaten(before: World, after: World) -> Int { after.grain.eaten - before.grain.eaten }
+// What the court itself ate in the watch.
+spec fn eaten(before: World, after: World) -> Int {
+  after.grain.eaten - before.grain.eaten - eaten_by_guests(before, after)
+}
 
 // This goes by what happened to the barns and the court, and not by the events that were reported.
 pub spec fn favor_earned(before: World, after: World) -> Int {
@@ -95,7 +127,10 @@ pub spec fn favor_earned(before: World, after: World) -> Int {
   forages_for_dinner = mark is none and court_total(after.grain) > court_total(before.grain)
   has_no_mark =
     nights_before_dinner(before, after) == 0 and after.court.reached == after.court.marks.size
+  is_snub = party_joining(before, after) is not none and not holds_banquet(before, after)
   points(sees_sight(before, after), 2)
+    + points(holds_banquet(before, after), 1)
+    - points(is_snub, 2)
     - points(is_short, 1)
     - points(forages_for_dinner, 1)
     - points(is_night and has_no_mark, 1)

@@ -36,6 +36,9 @@ pub fn describe(realm: Kingdom, event: Event) -> Text {
     :slept_unlodged => "With no mark to go to, the Queen sulks in a tent."
     :wrote(letter) => "A letter! The {letter.party} is due on day {letter.due_day()}, "
       + "for a banquet of {sacks(letter.banquet)}."
+    :banqueted(letter) => "The {letter.party} enjoys a banquet of {sacks(letter.banquet)}, "
+      + "and tips you {crowns(game.banquet_reward)}."
+    :snubbed(letter) => "The {letter.party} is snubbed, and leaves with no banquet."
   }
 
   match verdict.favor_change(event) {

@@ -6,7 +6,7 @@ import ./grain { Grain }
 import ./guests { Guests, Letter }
 import ./kingdom { BarnId, Kingdom, Sight, TownId, barn_count, barns_of, town_count, town_of }
 import ./news { Emptying, News }
-import ./purveyance { Haul, ration, wagon_room }
+import ./purveyance { Haul, Supply, ration, wagon_room }
 import ./verdict { favor_change }
 import ./watch_rules { court_total, points, tended_barns, to_pit }
 
@@ -24,8 +24,11 @@ pub type Event =
   | went_hungry
   | slept_unlodged
   | wrote(Letter)
+  | banqueted(Letter)
+  | snubbed(Letter)
 
 pub spec fn is_sight(event: Event) -> Bool { event is :saw_sight(_, _) }
+pub spec fn is_banquet(event: Event) -> Bool { event is :banqueted(_) }
 
 pub type World {
   pub readonly kingdom: Kingdom,
@@ -55,6 +58,9 @@ pub type World {
 
   // Any road that the court is on is one of the kingdom's.
   claim if @court.march is some(march) { @kingdom.roads.has(march.road) }
+
+  // No party has come before the morning of its due day.
+  claim every letter in @guests.letters[..@guests.joined] { (letter.day + 5 - 1) * 3 < @now }
 
   // The court keeps its place in its marks.
   claim every method {
@@ -118,7 +124,9 @@ pub fn World.pass_watch(edit self) -> List<Event> {
   claim watch_rules.feeds_court(old self, self)
   claim result.sum(favor_change) == watch_rules.favor_earned(old self, self)
   claim result.count(is_sight) == points(watch_rules.sees_sight(old self, self), 1)
+  claim result.count(is_banquet) == points(watch_rules.holds_banquet(old self, self), 1)
   claim watch_rules.remembers_hosts(old self, self)
+  claim watch_rules.admits_guests(old self, self) and @guests.letters == (old @guests).letters
 
   // A court that has enough for the rest of its stay takes nothing more, and still has enough.
   claim if 0 < (old @court).nights_left * 10 <= (old @grain).on_wagons {
@@ -185,6 +193,7 @@ fn World.tend(edit self, barn: BarnId) {
 // Reports the calm towns that a warning has just reached.
 fn World.fresh_warnings(self) -> List<Event> {
   claim result.sum(favor_change) == 0 and result.count(is_sight) == 0
+  claim result.count(is_banquet) == 0
 
   var events = List<Event>()
   for town in 0..town_count {
@@ -204,17 +213,40 @@ fn World.move_in(edit self, mark: Mark) -> List<Event> {
 
   spec is_short = (old @grain).stored[mark.barn] < mark.nights * 10
   spec has_sight = (old self).unseen_sight(town_of(mark.barn)) is not none
-  claim result.sum(favor_change) == points(has_sight, 2) - points(is_short, 1)
+  spec party = watch_rules.party_due(old @guests, old @now)
+  spec is_fed =
+    party is some(letter) and (old @grain).stored[mark.barn] >= mark.nights * 10 + letter.banquet
+  claim result.sum(favor_change)
+    == points(has_sight, 2)
+      - points(is_short, 1)
+      + points(is_fed, 1)
+      - points(party is not none and not is_fed, 2)
   claim result.count(is_sight) == points(has_sight, 1)
+  claim result.count(is_banquet) == points(is_fed, 1)
+
+  // Guests never eat into the tally, or into what was on the wagons or was foraged.
+  claim @grain.eaten - (old @grain).eaten
+    <= max((old @grain).stored[mark.barn] - mark.nights * 10, 0)
 
   supply = purveyance.move_in(edit @grain, @kingdom, mark)
   spread_word(edit @news, [Haul { barn: mark.barn, sacks: supply.found }] + supply.foraged, @now)
   var events: List<Event> = [:moved_in(mark, supply.found, supply.shortfall)]
   for haul in supply.foraged { events.push(:foraged(haul)) }
+  if @guests.join(@now) is some(letter) {
+    events.push(entertain(edit @grain, letter, mark, supply))
+  }
+
   town = town_of(mark.barn)
   if @unseen_sight(town) is some(sight) { events.push(:saw_sight(town, sight)) }
   _ = @hosts.add(town)
   events
+}
+
+// The door's sacks are on the wagons by now, but only they count toward a banquet.
+fn entertain(edit grain: Grain, letter: Letter, mark: Mark, supply: Supply) -> Event {
+  if supply.found < purveyance.needed_with_banquet(mark, letter.banquet) { return :snubbed(letter) }
+  grain.eat(letter.banquet)
+  :banqueted(letter)
 }
 
 fn World.dine(edit self, night: Night) -> List<Event> {
@@ -225,7 +257,7 @@ fn World.dine(edit self, night: Night) -> List<Event> {
     == -points(night is :unlodged, 1)
       - points(court_total(@grain) > court_total(old @grain), 1)
       - points(@grain.eaten - (old @grain).eaten < 10, 2)
-  claim result.count(is_sight) == 0
+  claim result.count(is_sight) == 0 and result.count(is_banquet) == 0
 
   dinner = purveyance.dine(edit @grain, @kingdom, @court.town, night is :last_of_stay)
   spread_word(edit @news, dinner.foraged, @now)
