@@ -30,7 +30,10 @@ pub type App {
 }
 
 pub fn App.new(seed: Int) -> App {
-  tour = Game.new(generate.kingdom_from(seed), generate.letters_from(seed))
+  App.playing(seed, Game.new(generate.kingdom_from(seed), generate.letters_from(seed)))
+}
+
+pub fn App.playing(seed: Int, take tour: Game) -> App {
   App { seed, cursor: tour.town, game: tour }
 }
 

@@ -2,7 +2,7 @@ import ./generate
 
 test "no two names overlap on the smallest map" (seed: Int) {
   realm = generate.kingdom_from(seed)
-  var atlas = Atlas.new(realm, (50, 17))
+  var atlas = Atlas.new(realm, (50, 16))
   for town in realm.towns { atlas.put_label(town.at, town.name, palette.plain) }
   for town in realm.towns { atlas.put_at(town.at, "⌂", palette.plain) }
   expect realm.towns.all(town => atlas.frame.text().contains(town.name))

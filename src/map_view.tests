@@ -5,7 +5,7 @@ import ./generate
 import ./kingdom { Point }
 
 // What an 80 by 24 window leaves for the map.
-const smallest = (50, 17)
+const smallest = (50, 16)
 
 fn map_of(tour: Game, size: (Int, Int) = (120, 30)) -> Frame {
   var frame = Frame.new(size)

@@ -42,6 +42,8 @@ pub data Leg {
   road_shortfall: Size,
   barn_shortfall: Size,
   wagons_after: Size,
+  // Whether foragers may go out before the court moves in here.
+  may_be_upset: Bool,
 }
 
 pub fn Leg.is_short(self) -> Bool { @road_shortfall > 0 or @barn_shortfall > 0 }
@@ -56,11 +58,19 @@ pub data Forecast {
   may_forage: Bool,
 }
 
+// Returns the place of the first mark that the wagons won't last to, after a banquet that's to
+// come.
+pub fn Forecast.bare_after_banquet(self) -> Int? {
+  first = try @legs.find_where(leg => leg.visit?.welcome is some(:banquet))
+  later = try @legs[first + 1..].find_where(leg => leg.road_shortfall > 0)
+  first + 1 + later
+}
+
 // This allows for the parties that have written, and the warnings that the marks will set off.
 pub fn forecast(tour: Game) -> Forecast {
   itinerary = tour.world.court.itinerary(tour.world.kingdom, tour.world.now)
   var legs = List<Leg>(), wagons = tour.world.grain.on_wagons, news = copy tour.world.news
-  var guests = copy tour.world.guests
+  var guests = copy tour.world.guests, may_forage = is_stay_short(tour.world)
   if tour.world.court.nights_left > 0 {
     wagons = (wagons - tour.world.court.nights_left * ration).clamp(0, wagon_room)
   }
@@ -77,7 +87,7 @@ pub fn forecast(tour: Game) -> Forecast {
     road_shortfall = max(on_road - wagons, 0)
     barn_shortfall = if stop.arrives <= calendar.winter { max(for_stay - found, 0) } else { 0 }
     wagons = min(max(wagons - on_road, 0) + max(found - served, 0), wagon_room)
-    legs.push(Leg {
+    leg = Leg {
       stop,
       visit,
       found,
@@ -85,12 +95,14 @@ pub fn forecast(tour: Game) -> Forecast {
       road_shortfall,
       barn_shortfall,
       wagons_after: wagons,
-    })
+      may_be_upset: may_forage or road_shortfall > 0,
+    }
 
+    may_forage = may_forage or may_fall_short(tour, leg)
+    legs.push(leg)
     if found > 0 { news.spread(town_of(stop.mark.barn), stop.arrives) }
   }
 
-  may_forage = is_stay_short(tour.world) or legs.any(leg => may_fall_short(tour, leg))
   Forecast { legs, ends: itinerary.ends, unplaced: guests.expected(), may_forage }
 }
 

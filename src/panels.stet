@@ -1,10 +1,11 @@
-// The text around the map: one town's notes, the court's plans and the chronicle.
+// The text around the map: one town's notes, the court's plans, its guests and the chronicle.
 import extra/term_ui as ui
 import extra/tui { Run, Style }
 import ./calendar
 import ./game { Entry, Game }
+import ./guests { Letter }
 import ./kingdom { Door, RoadKind, TownId, barn_at, barns_per_town, town_of }
-import ./outlook
+import ./outlook { Forecast }
 import ./palette
 import ./verdict
 import ./words
@@ -155,6 +156,44 @@ pub fn court_rows(tour: Game) {
   }
 
   ui.styled_text(runs, wraps: false)
+}
+
+// Returns a row for the next party, if one is expected, and another if a banquet will leave the
+// wagons short.
+pub fn guest_rows(tour: Game) -> List<Run> {
+  letter = tour.world.guests.expected().first() else return []
+  plan = outlook.forecast(tour)
+  (prospect, style) = next_party(tour, plan, letter)
+  var rows: List<Run> = [Run { text: "  {words.banquet(letter)} {prospect}", style }]
+  if plan.bare_after_banquet() is some(place) {
+    rows.push(Run {
+      text: "  The wagons will run out after a banquet, on the way to {mark_name(tour, plan, place)}!",
+      style: palette.bad,
+    })
+  }
+
+  rows
+}
+
+fn next_party(tour: Game, plan: Forecast, letter: Letter) -> (Text, Style) {
+  for place, leg in plan.legs {
+    visit = leg.visit else continue
+    (state, style): (Text, Style) = match visit.welcome {
+      :unknown => ("barn not inspected", palette.warning)
+      :snub(lacking) => ("{words.sacks(lacking)} lacking!", palette.bad)
+      :banquet if leg.may_be_upset => ("foragers may upset it", palette.warning)
+      :banquet => ("enough is there", palette.good)
+    }
+
+    day = words.day_ending(leg.stop.arrives)
+    return ("at {mark_name(tour, plan, place)}, day {day}: {state}", style)
+  }
+
+  (words.unplaced(plan, letter), palette.gold)
+}
+
+fn mark_name(tour: Game, plan: Forecast, place: Size) -> Text {
+  "mark {place + 1}, {tour.world.kingdom.towns[town_of(plan.legs[place].stop.mark.barn)].name}"
 }
 
 fn whereabouts(tour: Game) -> Text {

@@ -13,7 +13,9 @@ import ./words
 const least_columns = 80
 const least_rows = 24
 const notes_width = 30
-const chronicle_rows = 3
+
+// The rows below the court's. The chronicle has those that the guests don't need.
+const news_rows = 4
 
 // How long each watch is shown for while the officer is busy.
 const watch_time = 250ms
@@ -69,10 +71,12 @@ fn board(state: App) {
       )
     })
 
-    ui.column(height: :fixed(2 + chronicle_rows), padding: (1, 0), () => {
+    ui.column(height: :fixed(2 + news_rows), padding: (1, 0), () => {
       panels.court_rows(state.game)
+      guest_rows = panels.guest_rows(state.game)
+      for row in guest_rows { ui.label(row.text, row.style) }
       if state.game.chronicle.is_empty() { ui.text(first_steps, palette.faint) }
-      for entry in state.game.chronicle.last_items(chronicle_rows) {
+      for entry in state.game.chronicle.last_items(news_rows - guest_rows.size) {
         panels.chronicle_row(state.game, entry)
       }
     })

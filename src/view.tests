@@ -1,11 +1,21 @@
 import random
 import extra/tui
+import ./fixtures {
+  bishop_at_town_9, high_street, letter_from, play, street_with_barns, wait_until,
+}
+import ./generate
 
 type Player { app: App, session: ui.Session }
 
 fn Player.new(seed: Int = 7, size: (Int, Int) = (80, 24)) -> Player {
   var player = Player { app: App.new(seed), session: ui.Session.new(size) }
   _ = player.type_keys(" ")  // This closes the briefing.
+  player
+}
+
+fn Player.playing(take tour: Game) -> Player {
+  var player = Player { app: App.playing(7, tour), session: ui.Session.new((80, 24)) }
+  _ = player.type_keys(" ")
   player
 }
 
@@ -237,4 +247,63 @@ test "a tour can be won from the keyboard" {
 test "the longest random seed fits in the header" {
   var player = Player.new(99_999)
   expect player.type_keys("ib3\r").contains("Seed 99999  ")
+}
+
+test "the main screen shows what the next party lacks, until the mules bring it" {
+  var tour = bishop_at_town_9(street_with_barns([27, 20, 20]))
+  play(edit tour, [:offer(:buy_grain, 5)])
+  var player = Player.playing(tour)
+  expect player.screen().contains("Bishop's banquet of 8 at mark 1, Town9, day 7: 1 sack lacking!")
+
+  screen = player.type_keys("u---------1")
+  expect screen.contains("day 7: enough is there") and not screen.contains("lacking")
+
+  held = player.type_keys("    ")
+  expect held.contains("Day 7: The Bishop enjoys a banquet of 8 sacks, and tips you 5 crowns. +1♥")
+  expect not held.contains("at mark")
+}
+
+test "the chronicle tells of a snub" {
+  var player = Player.playing(bishop_at_town_9(street_with_barns([27, 20, 20])))
+  expect player.type_keys("    ")
+    .contains("Day 7: The Bishop is snubbed, and leaves with no banquet. -2♥")
+}
+
+test "a party with no mark shows its due day, and is promised nothing at an unseen barn" {
+  var player = Player.playing(Game.new(high_street(), [letter_from("Bishop", 1)]))
+  screen = player.type_keys("   ")
+  expect screen.contains("Day 1: A letter! The Bishop is due on day 6, for a banquet of 8 sacks.")
+  expect screen.contains("Bishop's banquet of 8 is due on day 6, and has no mark yet")
+  expect player.type_keys("1+\r2\r").contains("at mark 2, Town0, day 6: barn not inspected")
+}
+
+test "a banquet isn't promised when foragers will go out first" {
+  var tour = Game.new(high_street(), [letter_from("Bishop", 1)])
+  play(edit tour, [:inspect, :chalk(0, 3), :chalk(1, 1), :wait, :wait])
+  var player = Player.playing(tour)
+  expect player.screen().contains("at mark 2, Town0, day 7: foragers may upset it")
+}
+
+test "the main screen warns when a banquet will leave the wagons short" {
+  (sacks, is_warned) = each((27, false), (28, true), (34, false))
+  var tour = bishop_at_town_9(street_with_barns([sacks, 20, 20]))
+  play(edit tour, [:ride(0), :chalk(1, 1)])
+  var player = Player.playing(tour)
+  screen = player.screen()
+  expect screen.contains("The wagons will run out after a banquet") == is_warned
+  expect screen.contains("on the way to mark 2, Town0!") == is_warned
+}
+
+test "the screen is the same whichever letter is to come, until one does" {
+  var tour = Game.new(generate.kingdom_from(7), [letter_from("Bishop", 9)])
+  var early = Player.playing(tour)
+  var late = Player.playing(Game.new(tour.world.kingdom, [letter_from("Earl", 11)]))
+  for key in "i1-\rE\ri1-\rK\ri2---\rA\rib1\r2---\rM\rib1\r1---\r".chars {
+    expect early.type_keys("{key}") == late.type_keys("{key}")
+  }
+
+  while early.app.game.world.now < 27 {
+    for key in ["3", "\x1b", "c", "c"] { expect early.type_keys(key) == late.type_keys(key) }
+    expect (early.type_keys(" ") == late.type_keys(" ")) == (early.app.game.world.now < 27)
+  }
 }

@@ -1,7 +1,9 @@
 // The wording that several parts of the screen share, and the sentences of the chronicle.
 import ./calendar { Time }
 import ./game
+import ./guests { Letter }
 import ./kingdom { BarnId, Kingdom, door_of, town_of }
+import ./outlook { Forecast }
 import ./verdict
 import ./world { Event }
 
@@ -17,6 +19,14 @@ pub fn day_ending(at: Time) -> Size { calendar.day_of(at - 1) }
 
 pub fn barn_title(realm: Kingdom, barn: BarnId) -> Text {
   "{realm.towns[town_of(barn)].name}'s {barn_names[door_of(barn)]}"
+}
+
+pub fn banquet(letter: Letter) -> Text { "{letter.party}'s banquet of {letter.banquet}" }
+
+// What will become of a party that no mark takes.
+pub fn unplaced(plan: Forecast, letter: Letter) -> Text {
+  fate = if plan.ends >= calendar.winter { "won't come before winter" } else { "has no mark yet" }
+  "is due on day {letter.due_day()}, and {fate}"
 }
 
 pub fn describe(realm: Kingdom, event: Event) -> Text {
