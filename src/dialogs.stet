@@ -75,6 +75,8 @@ fn chalking(tour: Game, door: Door, nights: Nights) {
       stay(trial, leg)
       panels.winter_rows(trial, tour.town)
     }
+
+    guests(trial, leg)
   })
 }
 
@@ -118,6 +120,28 @@ fn stay(trial: Game, leg: outlook.Leg) {
     )
   } else {
     ui.text("It leaves with {words.sacks(leg.wagons_after)} for the next road.", palette.plain)
+  }
+}
+
+// What the new mark means for each party that had none.
+fn guests(trial: Game, leg: outlook.Leg) {
+  plan = outlook.forecast(trial)
+  if leg.visit is not none or not plan.unplaced.is_empty() { ui.label("") }
+  if leg.visit is some(visit) {
+    ui.text(
+      "The {visit.letter.party} joins it: {words.sacks(visit.needed)} are needed.",
+      palette.strong,
+    )
+    match visit.welcome {
+      :banquet => ui.text("There's enough for the banquet of {visit.letter.banquet}.", palette.good)
+      :snub(lacking) => ui.text("With {words.sacks(lacking)} lacking, that's a snub!", palette.bad)
+      :unknown => ui.text("Inspect the barn, or risk a snub.", palette.warning)
+    }
+  }
+
+  for letter in plan.unplaced {
+    fate = if plan.ends >= calendar.winter { "will never come" } else { "waits for a later mark" }
+    ui.text("The {letter.party} (day {letter.due_day()}) {fate}.", palette.plain)
   }
 }
 

@@ -1,9 +1,9 @@
 // Compares what the screen foretells with what then happens.
 import random { Rng }
-import ./fixtures { high_street, play }
+import ./fixtures { early_letters, high_street, letter_from, play, wait_until }
 import ./game { Order }
 import ./generate
-import ./world { World }
+import ./world { Event, World }
 
 fn chalking_text(tour: Game, door: Door, nights: Nights) -> Text {
   var session = ui.Session.new((80, 24))
@@ -24,15 +24,21 @@ type Stage = road | stay
 // Marks are numbered from the tour's first, and the stay in the palace is -1.
 data Foray { mark: Int, stage: Stage }
 
-data Sequel { end: World, first_foray: Foray? }
+// `visits` has each banquet and snub, by its mark.
+data Sequel { end: World, first_foray: Foray?, visits: Map<Int, Event> }
 
-// What really happens if no more orders are given, until the marks run out or winter comes.
+// What really happens if no more orders are given and no more letters come, until the marks run out
+// or winter comes.
 fn play_out(tour: Game) -> Sequel {
-  var state = copy tour.world, first_foray: Foray? = none
+  var state = copy tour.world, first_foray: Foray? = none, visits = Map<Int, Event>()
   while state.now < 90
       and (state.court.nights_left > 0 or not state.court.marks_ahead().is_empty()) {
     (next, is_lodged) = (state.court.reached, state.court.nights_left > 0)
     events = state.pass_watch()
+    if events.first_where(event => event is :banqueted(_) | :snubbed(_)) is some(visit) {
+      visits[next] = visit
+    }
+
     if first_foray is not none { continue }
 
     if events.any(event => event is :moved_in(_, _, shortfall) and shortfall > 0) {
@@ -46,7 +52,7 @@ fn play_out(tour: Game) -> Sequel {
     }
   }
 
-  Sequel { end: state, first_foray }
+  Sequel { end: state, first_foray, visits }
 }
 
 // In a fat year, the marks can last until winter with no foraging.
@@ -56,10 +62,10 @@ table Year | harvest_percent: Int {
   fat      | 500
 }
 
-fn new_tour(seed: Int, year: Year) -> Game {
+fn new_tour(seed: Int, year: Year, edit rng: Rng) -> Game {
   var realm = generate.kingdom_from(seed)
   for edit barn in realm.harvest { barn = barn * year.harvest_percent / 100 }
-  Game.new(realm)
+  Game.new(realm, early_letters(edit rng))
 }
 
 fn try_to(edit tour: Game, order: Order) {
@@ -78,7 +84,8 @@ test "a new mark's warnings are of just what happens before winter" (
   luck: u32,
   year: Year,
 ) {
-  var tour = new_tour(seed, year), rng = random.new(luck)
+  var rng = random.new(luck)
+  var tour = new_tour(seed, year, edit rng)
   for _ in 0..16 {
     wander(edit tour, edit rng)
     try_to(edit tour, :inspect)
@@ -89,12 +96,19 @@ test "a new mark's warnings are of just what happens before winter" (
     play(edit tour, [:chalk(door, nights)])
     sequel = play_out(tour)
     foray = sequel.first_foray
+    visit = sequel.visits.get(mark)
+    expect dialog.contains("joins it") == (visit is not none)
     if foray is some(earlier) and earlier.mark < mark { continue }
 
     runs_out = foray == Foray { mark, stage: :road }
     expect dialog.contains("The wagons will run out") == runs_out
     expect court_text(tour).trim_end().ends_with("(short)") == (foray is not none)
-    if not runs_out { expect dialog.contains("will forage") == (foray is not none) }
+    if not runs_out {
+      expect dialog.contains("will forage") == (foray is not none)
+      expect dialog.contains("enough for the banquet") == (visit is some(:banqueted(_)))
+      expect dialog.contains("that's a snub") == (visit is some(:snubbed(_)))
+    }
+
     if foray is none {
       expect dialog.contains("It leaves with {sequel.end.grain.on_wagons} ")
         == (sequel.end.now < 90)
@@ -146,13 +160,25 @@ fn check_winters(tour: Game) {
   }
 }
 
+fn check_next_party(tour: Game) {
+  row = panels.guest_rows(tour).first() else return
+  sequel = play_out(tour)
+  visit = sequel.visits.values().first()
+  expect row.text.contains("at mark") == (visit is not none)
+  if row.text.contains("enough is there") { expect visit is some(:banqueted(_)) }
+  if row.text.contains("lacking") and sequel.first_foray is none {
+    expect visit is some(:snubbed(_))
+  }
+}
+
 // Doors are chalked unseen here too, and the checks go on after foragers have been out.
 test "what the screen foretells comes true, unless it says that foragers may upset it" (
   seed: Int,
   luck: u32,
   year: Year,
 ) {
-  var tour = new_tour(seed, year), rng = random.new(luck)
+  var rng = random.new(luck)
+  var tour = new_tour(seed, year, edit rng)
   for _ in 0..16 {
     wander(edit tour, edit rng)
     if rng.below(5) > 0 { try_to(edit tour, :inspect) }
@@ -169,6 +195,7 @@ test "what the screen foretells comes true, unless it says that foragers may ups
 
     play(edit tour, [:chalk(door, nights)])
     check_winters(tour)
+    check_next_party(tour)
   }
 }
 
@@ -178,4 +205,36 @@ test "a town that's short and was never inspected shows what it has now" {
   var tour = Game.new(realm)
   play(edit tour, [:chalk(0, 1)])
   expect winter_text(tour, 0).trim_end() == "Winter: needs 61, has 60"
+}
+
+test "chalking says what a mark means for each party that has none" {
+  var tour = Game.new(high_street(), [letter_from("Bishop", 1), letter_from("Earl", 2)])
+  wait_until(edit tour, 6)
+  expect chalking_text(tour, 0, 2).contains("The Bishop (day 6) waits for a later mark.")
+
+  play(edit tour, [:chalk(0, 2)])
+  unseen = chalking_text(tour, 1, 1)
+  expect unseen.contains("The Bishop joins it: 18 sacks are needed.")
+  expect unseen.contains("Inspect the barn, or risk a snub.") and not unseen.contains("enough for")
+  expect unseen.contains("The Earl (day 7) waits for a later mark.")
+
+  play(edit tour, [:inspect])
+  expect chalking_text(tour, 1, 1).contains("There's enough for the banquet of 8.")
+  expect chalking_text(tour, 1, 2).contains("With 8 sacks lacking, that's a snub!")
+}
+
+test "chalking says when a mark leaves a party no way to come" {
+  var realm = high_street()
+  for edit sacks in realm.harvest { sacks = 120 }
+  var tour = Game.new(realm, [letter_from("Abbess", 23)])
+
+  // These stays end on day 26.
+  play(edit tour, [:chalk(0, 4), :chalk(1, 4), :chalk(2, 4), :ride(1)])
+  play(edit tour, [:chalk(0, 4), :chalk(1, 4), :chalk(2, 3)])
+  wait_until(edit tour, 69)
+  expect chalking_text(tour, 0, 3).contains("The Abbess (day 28) waits for a later mark.")
+  expect chalking_text(tour, 0, 4).contains("The Abbess (day 28) will never come.")
+
+  play(edit tour, [:chalk(0, 4)])
+  expect panels.guest_rows(tour)[0].text.ends_with("is due on day 28, and won't come before winter")
 }
