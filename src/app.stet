@@ -7,7 +7,9 @@ import ./kingdom { Door, Kingdom, TownId, town_count }
 import ./outlook
 import ./purveyance { ration }
 import ./reeve { Deal }
+import ./verdict
 import ./words
+import ./world { Event }
 
 pub type Dialog =
   | briefing
@@ -27,6 +29,8 @@ pub type App {
   // The reply to the last key, if it needed one.
   pub readonly notice: Text = "",
   pub readonly has_quit: Bool = false,
+  // Whether to wait again when this watch ends, unless there's news.
+  awaits_news: Bool = false,
 }
 
 pub fn App.new(seed: Int) -> App {
@@ -39,13 +43,24 @@ pub fn App.playing(seed: Int, take tour: Game) -> App {
 
 // Shows one more watch of whatever the officer is doing.
 pub fn App.animate(edit self) {
-  if @game.is_busy() { @game.pass_watch() }
+  if not @game.is_busy() { return }
+  told = @game.chronicle.size
+  @game.pass_watch()
+  if @game.outcome() is not none or @game.chronicle[told..].any(entry => is_news(entry.event)) {
+    @awaits_news = false
+  }
+
+  if @awaits_news { @order(:wait) }
+}
+
+fn is_news(event: Event) -> Bool {
+  event is :wrote(_) | :moved_in(_, _, _) or verdict.favor_change(event) < 0
 }
 
 // A key skips the rest of an animation, so typing ahead plays the same game as waiting does.
 pub fn App.press(edit self, key: Key) {
   was_over = @game.outcome() is not none
-  @game.finish_activity()
+  while @game.is_busy() { @animate() }
   @notice.clear()
   if was_over { return @press_at_end(key) }
 
@@ -104,6 +119,7 @@ fn App.press_on_map(edit self, key: Key) {
   match key {
     :enter => @ride()
     :char(' ') => @order(:wait)
+    :char('w') => @wait_for_news()
     :char('i') => @order_here(:inspect)
     :char('b') => @start_bargaining()
     :char('u') => @start_unloading()
@@ -142,6 +158,11 @@ fn App.ride(edit self) {
   } else {
     @notice = "Pick another town with the arrow keys, and then press Enter to ride there."
   }
+}
+
+fn App.wait_for_news(edit self) {
+  @order(:wait)
+  @awaits_news = true
 }
 
 fn App.order(edit self, order: Order) {

@@ -1,6 +1,7 @@
 import graph
+import random
 import ./calendar
-import ./fixtures { high_street, play }
+import ./fixtures { early_letters, high_street, play }
 
 test "the arrow keys can reach every town" (seed: Int) {
   realm = generate.kingdom_from(seed)
@@ -46,4 +47,36 @@ test "an offer can't be raised above what's in the purse" {
   var app = App { seed: 0, game: tour, cursor: 0, dialog: none }
   for key in "b3+".chars { app.press(:char(key)) }
   expect app.dialog == :haggling(:buy_grain, 2)
+}
+
+// This goes by the court, the letters and the favor themselves, and not by the chronicle.
+fn has_news(before: Game, after: Game) -> Bool {
+  after.world.guests.letters != before.world.guests.letters
+    or after.world.court.reached != before.world.court.reached
+    or after.favor < before.favor
+    or after.outcome() is not none
+}
+
+test "w is Space until there's news, whether it's watched or typed past" (seed: Int, luck: u32) {
+  var rng = random.new(luck), realm = generate.kingdom_from(seed)
+  for edit sacks in realm.harvest { sacks *= rng.between(1, 6) }
+  var app = App { ..App.playing(seed, Game.new(realm, early_letters(edit rng))), dialog: none }
+  while app.game.outcome() is none {
+    (door, nights) = (rng.below(3), rng.between(1, 4))
+    if rng.below(4) > 0 { app.order(:chalk(door, nights)) }
+    if rng.below(4) == 0 { app.order(:inspect) }
+    app.press(:escape)
+    if app.game.outcome() is not none { break }
+
+    var spaced = copy app
+    while not has_news(app.game, spaced.game) {
+      spaced.press(:char(' '))
+      spaced.animate()
+    }
+
+    app.press(:char('w'))
+    for _ in 0..rng.below(15) { app.animate() }
+    app.press(:escape)
+    expect app == spaced
+  }
 }

@@ -29,7 +29,7 @@ fn both_ways(a: TownId, b: TownId, kind: RoadKind) -> List<Road> {
 pub fn play(edit tour: Game, orders: [Order]) {
   for order in orders {
     tour.begin(order)
-    tour.finish_activity()
+    while tour.is_busy() { tour.pass_watch() }
   }
 }
 

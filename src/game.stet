@@ -382,10 +382,6 @@ pub fn Game.pass_watch(edit self) {
   if @activity is none { @recount(@town) }
 }
 
-pub fn Game.finish_activity(edit self) {
-  while @is_busy() { @pass_watch() }
-}
-
 fn Game.deliver_letters(edit self) {
   letters = @post.filter(letter => letter.arrives() == @world.now)
   @world.receive(letters)

@@ -307,3 +307,20 @@ test "the screen is the same whichever letter is to come, until one does" {
     expect (early.type_keys(" ") == late.type_keys(" ")) == (early.app.game.world.now < 27)
   }
 }
+
+test "w stops when the court moves in, and when a night costs favor" {
+  var player = Player.new()
+  var screen = player.type_keys("i1\rw")
+  expect screen.contains("Day 4 of 30, afternoon") and screen.contains("Favor ♥♥♥♥♥♥·")
+  expect screen.contains("At Fenley for 2 nights, 42 sacks on the wagons")
+
+  screen = player.type_keys("w")
+  expect screen.contains("Day 7 of 30, morning") and screen.contains("Favor ♥♥♥♥♥·")
+  expect screen.contains("10 sacks on the wagons") and screen.contains("Day 6: With no mark")
+}
+
+test "w stops for a letter, and Space then waits for only one watch" {
+  var player = Player.playing(Game.new(high_street(), [letter_from("Bishop", 2)]))
+  expect player.type_keys("w").contains("Day 3 of 30, morning")
+  expect player.type_keys(" ").contains("Day 3 of 30, afternoon")
+}
