@@ -14,6 +14,7 @@ import ./world { Event }
 pub type Dialog =
   | briefing
   | chronicle
+  | plan
   | quitting
   | chalking(Door, Nights)
   | choosing_deal
@@ -69,7 +70,7 @@ pub fn App.press(edit self, key: Key) {
   match @dialog {
     none => @press_on_map(key)
     some(_) if key is :escape => @dialog = none
-    some(:briefing | :chronicle) => @dialog = none
+    some(:briefing | :chronicle | :plan) => @dialog = none
     some(:quitting) => (@dialog, @has_quit) = (none, key is :char('y'))
     some(:chalking(door, nights)) => @press_chalking(key, door, nights)
     some(:choosing_deal) => @press_choosing_deal(key)
@@ -124,6 +125,7 @@ fn App.press_on_map(edit self, key: Key) {
     :char('b') => @start_bargaining()
     :char('u') => @start_unloading()
     :char('c') => @dialog = :chronicle
+    :char('p') => @dialog = :plan
     :char('?') => @dialog = :briefing
     :char('q') => @dialog = :quitting
     :char(letter) => @look_up(letter)

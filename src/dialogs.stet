@@ -9,6 +9,7 @@ import ./outlook
 import ./pages
 import ./palette
 import ./panels
+import ./plan_view
 import ./purveyance { ration }
 import ./reeve { Deal, Temper }
 import ./words
@@ -18,7 +19,11 @@ const narrow = 50
 const wide = 80
 const chronicle_rows = 19
 
-pub fn show(state: App) {
+// A box's border, its keys and the gap above them.
+const box_rows = 4
+
+// `rows` is the window's height.
+pub fn show(state: App, rows: Size) {
   if state.game.outcome() is some(outcome) {
     keys = [("r", "try this kingdom again"), ("n", "next kingdom"), ("q", "quit")]
     return box(pages.title(outcome), wide, keys, () => pages.reckoning(state.game, outcome))
@@ -28,6 +33,9 @@ pub fn show(state: App) {
   match dialog {
     :briefing => box("Ahead of the Queen", wide, [("Any key", "to horse!")], pages.briefing)
     :chronicle => chronicle(state.game)
+    :plan => box("Your plan", wide, [("↑↓", "scroll"), ("Esc", "close")], () => {
+      plan_view.show(state.game, rows - box_rows)
+    })
     :quitting => box("Resign your post?", narrow, [("y", "quit"), ("Esc", "ride on")], () => {
       ui.label("The tour won't be saved.", palette.plain)
     })

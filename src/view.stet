@@ -7,6 +7,7 @@ import ./game { Game }
 import ./map_view
 import ./palette
 import ./panels
+import ./plan_view
 import ./verdict
 import ./words
 
@@ -43,7 +44,7 @@ pub fn show(edit state: App) {
       // Orders can't be taken back, so keys count only while the game can be seen.
       handle_events(edit state)
       board(state)
-      dialogs.show(state)
+      dialogs.show(state, rows)
     }
   })
 }
@@ -51,6 +52,7 @@ pub fn show(edit state: App) {
 fn handle_events(edit state: App) {
   ui.intercept_keys(event => {
     :key(key, :plain) = event else return false
+    if state.dialog is some(:plan) and plan_view.scroll(key) { return true }
     state.press(key)
     if state.has_quit { ui.quit() }
     true
