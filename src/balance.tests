@@ -99,10 +99,6 @@ fn chalk_greedily(edit tour: Game) {
   }
 }
 
-fn ride_time(tour: Game, town: TownId) -> Int {
-  tour.world.kingdom.route(tour.town, town, road => road.leagues).sum(road => road.leagues)
-}
-
 // Returns the first party's door that the mules can get to in time, and the sacks that it lacks for
 // the banquet and the road after it.
 fn errand(tour: Game) -> (BarnId, Size)? {
@@ -111,7 +107,7 @@ fn errand(tour: Game) -> (BarnId, Size)? {
   for place, leg in legs {
     visit = leg.visit else continue
     lacking = max(visit.needed - leg.found, 0) + (legs.get(place + 1)?.road_shortfall else 0)
-    is_in_time = tour.world.now + ride_time(tour, town_of(leg.stop.mark.barn)) < leg.stop.arrives
+    is_in_time = tour.world.now + tour.ride_time(town_of(leg.stop.mark.barn)) < leg.stop.arrives
     if 0 < lacking <= tour.world.grain.on_mules and is_in_time {
       return (leg.stop.mark.barn, lacking)
     }

@@ -3,7 +3,9 @@ import ./calendar { Time }
 import ./court { Court, Mark, Nights }
 import ./grain { Grain }
 import ./guests { Letter }
-import ./kingdom { BarnId, Door, Kingdom, Road, TownId, barn_at, barn_count, barns_of, town_of }
+import ./kingdom {
+  BarnId, Door, Kingdom, Road, TownId, barn_at, barn_count, barns_of, door_of, town_of,
+}
 import ./purveyance { Haul }
 import ./reeve { Deal }
 import ./verdict { Favor, Outcome, most_favor }
@@ -90,6 +92,11 @@ pub fn Game.outcome(self) -> Outcome? { verdict.outcome(@world, @favor) }
 
 // Whether time should pass. It stands still while the officer has nothing to do.
 pub fn Game.is_busy(self) -> Bool { @activity is not none and @outcome() is none }
+
+// The watches that the officer would take to ride to a town.
+pub fn Game.ride_time(self, town: TownId) -> Size {
+  @world.kingdom.route(@town, town, road => road.leagues).sum(road => road.leagues)
+}
 
 fn Game.road_to(self, town: TownId) -> Road? {
   @world.kingdom.roads.first_where(road => road.from == @town and road.to == town)
@@ -266,7 +273,6 @@ spec fn on_sale(state: World, town: TownId) -> Int {
   min(min(to_spare(state, town), in_fullest_unchalked(state, town)), 10 - state.grain.on_mules)
 }
 
-// A reeve sells from his fullest unchalked barn, and only what his town can do without.
 fn Game.lot_for_sale(self) -> Haul? {
   claim if result is some(lot) {
     lot.sacks == on_sale(@world, @town)
@@ -277,12 +283,16 @@ fn Game.lot_for_sale(self) -> Haul? {
     on_sale(@world, @town) <= 0
   }
 
-  grain = @world.grain
-  unchalked = barns_of(@town).filter(barn => not @world.court.is_chalked(barn))
-  kept = unchalked.sum(barn => grain.stored[barn]) + grain.hidden_in(@town)
-  spare = kept - @world.kingdom.towns[@town].winter_need
-  barn = try unchalked.max_by(barn => grain.stored[barn])
-  sacks = min(min(spare, grain.stored[barn]), mule_room - grain.on_mules)
+  @lot_in(@town, @fresh_count(@town), mule_room - @world.grain.on_mules)
+}
+
+// A reeve sells from his fullest unchalked barn, and only what his town can do without.
+pub fn Game.lot_in(self, town: TownId, count: Count, room: Int) -> Haul? {
+  unchalked = barns_of(town).filter(barn => not @world.court.is_chalked(barn))
+  kept = unchalked.sum(barn => count.stored[door_of(barn)]) + count.hidden
+  spare = kept - @world.kingdom.towns[town].winter_need
+  barn = try unchalked.max_by(barn => count.stored[door_of(barn)])
+  sacks = min(min(spare, count.stored[door_of(barn)]), room)
   if sacks > 0 { Haul { barn, sacks } } else { none }
 }
 
@@ -397,10 +407,12 @@ fn Game.record(edit self, event: Event) {
   if event is :foraged(haul) { @recount(town_of(haul.barn)) }
 }
 
-fn Game.count(edit self, town: TownId) {
+fn Game.fresh_count(self, town: TownId) -> Count {
   stored = barns_of(town).map(barn => @world.grain.stored[barn])
-  @counts[town] = Count { at: @world.now, stored, hidden: @world.grain.hidden_in(town) }
+  Count { at: @world.now, stored, hidden: @world.grain.hidden_in(town) }
 }
+
+fn Game.count(edit self, town: TownId) { @counts[town] = @fresh_count(town) }
 
 fn Game.recount(edit self, town: TownId) {
   if @counts.has(town) { @count(town) }

@@ -3,7 +3,7 @@ import ./calendar { Time }
 import ./court { Mark, Nights, Stop }
 import ./game { Game }
 import ./guests { Letter }
-import ./kingdom { Door, TownId, door_of, town_of }
+import ./kingdom { Door, TownId, door_of, town_count, town_of }
 import ./news { News }
 import ./purveyance { ration, wagon_room }
 import ./verdict
@@ -23,6 +23,21 @@ pub fn will_go_hungry(tour: Game, town: TownId) -> Bool {
   verdict.winter_shortage(tour.world, town) > 0
     or (winter_store(tour, town) is some(store)
       and store < tour.world.kingdom.towns[town].winter_need)
+}
+
+// The ride is in watches, and the sacks are what's on offer to empty mules.
+pub data Seller { town: TownId, ride: Size, sacks: Size }
+
+// Returns the inspected towns that could sell grain, nearest first.
+pub fn sellers(tour: Game) -> List<Seller> {
+  var found = List<Seller>()
+  for town in 0..town_count {
+    count = tour.counts.get(town) else continue
+    lot = tour.lot_in(town, count, game.mule_room) else continue
+    found.push(Seller { town, ride: tour.ride_time(town), sacks: lot.sacks })
+  }
+
+  found.sorted_by(seller => seller.ride)
 }
 
 // What a party can expect at its mark. That's unknown if the barn hasn't been inspected.

@@ -4,6 +4,7 @@ import ./fixtures {
 }
 import ./game { Order }
 import ./generate
+import ./kingdom
 
 test "a chalked barn doesn't count toward the winter" {
   var tour = Game.new(high_street())
@@ -114,6 +115,30 @@ test "a party is forecast only once it has written, and is promised nothing at a
   wait_until(edit tour, 6)
   expect forecast(tour).legs.map(leg => leg.visit?.welcome) == [none, :unknown]
   expect forecast(tour).unplaced == [letter_from("Earl", 2)]
+}
+
+test "sellers are the inspected towns with grain to spare, nearest first, whatever the mules hold" {
+  var realm = high_street()
+  realm.towns[1].winter_need = 37
+  realm.towns[2].winter_need = 60
+  for barn in kingdom.barns_of(3) { realm.harvest[barn] = 7 }
+  realm.towns[3].winter_need = 5
+  var tour = Game.new(realm)
+  play(edit tour, [:inspect, :offer(:buy_grain, 5), :ride(1), :inspect, :chalk(0, 2)])
+  play(edit tour, [:ride(2), :inspect, :ride(3), :inspect])
+  expect sellers(tour) == [
+    Seller { town: 3, ride: 0, sacks: 7 },
+    Seller { town: 1, ride: 4, sacks: 3 },
+    Seller { town: 0, ride: 6, sacks: 10 },
+  ]
+}
+
+test "a seller's offer goes by the last count, and not by what has been hidden since" {
+  var tour = Game.new(high_street())
+  play(edit tour, [:ride(1), :chalk(0, 2), :ride(2), :inspect, :ride(3)])
+  wait_until(edit tour, 24)
+  expect tour.world.grain.stored[6..9] == [4, 4, 4]
+  expect sellers(tour) == [Seller { town: 2, ride: 2, sacks: 10 }]
 }
 
 fn foretold_guests(leg: Leg) -> List<world.Event> {

@@ -44,8 +44,7 @@ fn distance(tour: Game, id: TownId) -> Text {
   }
 
   if id == tour.town { return "You are here" }
-  leagues = tour.world.kingdom.route(tour.town, id, road => road.leagues).sum(road => road.leagues)
-  "A ride of {words.watches(leagues)}"
+  "A ride of {words.watches(tour.ride_time(id))}"
 }
 
 fn mood(tour: Game, id: TownId) {

@@ -1,4 +1,4 @@
-// The officer's plan: every waiting mark, and the parties that have none.
+// The officer's plan: every waiting mark, the parties that have none, and where to buy grain.
 import extra/term_ui as ui
 import extra/tui { Key, Run }
 import ./calendar
@@ -30,7 +30,7 @@ pub fn scroll(key: Key) -> Bool {
 // The headings stay put, and the rest scrolls if all of it needs more than `room` rows.
 pub fn show(tour: Game, room: Size) {
   plan = outlook.forecast(tour)
-  (fixed, rows) = (headings(tour, plan), marks(tour, plan) + parties(plan))
+  (fixed, rows) = (headings(tour, plan), marks(tour, plan) + parties(plan) + sellers(tour))
   for row in fixed { ui.label(row.text, row.style) }
   ui.scroll(list_name, height: :fixed(min(rows.size, room - fixed.size)), () => {
     for row in rows { ui.label(row.text, row.style) }
@@ -125,6 +125,17 @@ fn parties(plan: Forecast) -> List<Run> {
   section("Parties with no mark", plan.unplaced.map(letter => {
     "{words.banquet(letter)} {words.unplaced(plan, letter)}."
   }))
+}
+
+fn sellers(tour: Game) -> List<Run> {
+  var lines = outlook.sellers(tour).map(seller => {
+    name = tour.world.kingdom.towns[seller.town].name
+    ride = if seller.ride == 0 { "here" } else { "a ride of {words.watches(seller.ride)}" }
+    "{name.pad_end(9)} {ride.pad_end(21)} {words.sacks(seller.sacks)}"
+  })
+
+  if lines.is_empty() { lines.push("None that you know of.") }
+  section("Grain on offer to empty mules, by your last counts", lines)
 }
 
 fn section(title: Str, lines: [Text]) -> List<Run> {

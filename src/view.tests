@@ -371,6 +371,18 @@ test "the plan lists the parties that have no mark" {
   ]
 }
 
+test "the plan ends with the towns that could sell grain" {
+  var player = Player.new()
+  expect player.type_keys("p").contains("None that you know of.")
+  expect plan_rows(player.type_keys("piE\rip")).first_items(5) == [
+    "No marks ahead.",
+    "",
+    "Grain on offer to empty mules, by your last counts",
+    "Elmby here 10 sacks",
+    "Fenley a ride of 3 watches 10 sacks",
+  ]
+}
+
 // The officer has inspected the first towns of the high street, and chalked so many of their doors.
 fn with_marks(count: Int, nights: Int) -> Game {
   var realm = high_street()
@@ -420,5 +432,5 @@ test "every one of a long list of marks can be read on the smallest screen" {
 test "a tall window shows the whole plan at once" {
   var player = Player.playing(with_marks(21, 4))
   player.session.resize((80, 50))
-  expect plan_rows(player.type_keys("p")).count(row => row.contains(" 4 ")) == 20
+  expect plan_rows(player.type_keys("p")).count(row => row.cut(' ').0.to_int() is not none) == 20
 }
