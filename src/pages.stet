@@ -3,6 +3,7 @@ import extra/term_ui as ui
 import extra/tui { Run, Style }
 import ./calendar
 import ./game { Game }
+import ./guests
 import ./palette
 import ./purveyance { ration, wagon_room }
 import ./verdict { Outcome }
@@ -41,7 +42,13 @@ pub fn briefing() {
     "can be paid to guard your marks, dig up a pit, or sell grain for your mules. "
       + "They come cheaper before the word does.",
   )
-  ui.label("")
+  point(
+    "Guests",
+    palette.good,
+    "write {guests.notice_days} days ahead, and join the first mark reached once they're due. "
+      + "If that door holds their banquet on top of its tally, you gain favor and crowns. "
+      + "If not, the snub costs favor.",
+  )
   legend([
     ("@", palette.rider, "you"),
     ("♛", palette.royal, "the court"),
@@ -59,7 +66,11 @@ pub fn briefing() {
     "A day has three watches. Pick a town by arrows, hjkl or its capital letter.",
     palette.faint,
   )
-  ui.label("Press c to read back through the chronicle.", palette.faint)
+  ui.text(
+    "Press p for your plan, c for the chronicle, and w to wait until a letter comes, "
+      + "the court moves in or favor is lost. The map needs color.",
+    palette.faint,
+  )
 }
 
 fn point(subject: Str, style: Style, rest: Str) {
@@ -114,6 +125,14 @@ pub fn reckoning(tour: Game, outcome: Outcome) {
   ui.text(
     "Of {grain.harvested} sacks, {grain.stored.sum()} are stored, {grain.hidden.sum()} hidden, "
       + "{grain.on_wagons + grain.on_mules} carried and {grain.eaten} eaten.",
+    palette.plain,
+  )
+
+  banquets = tour.chronicle.count(entry => entry.event is :banqueted(_))
+  snubs = tour.chronicle.count(entry => entry.event is :snubbed(_))
+  ui.label(
+    "The Queen's guests had {banquets.with_noun("banquet", "banquets")} "
+      + "and {snubs.with_noun("snub", "snubs")}.",
     palette.plain,
   )
 

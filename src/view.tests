@@ -135,6 +135,9 @@ test "the briefing and every key fit on the smallest screen" {
   screen = player.type_keys("?")
   expect screen.contains("Four hundred courtiers") and screen.contains("to horse!")
   expect not screen.contains("…")
+  for part in ["the snub costs favor.", "p for your plan", "w to wait", "The map needs color."] {
+    expect screen.contains(part)
+  }
 }
 
 test "quitting in the middle of a tour asks first" {
@@ -155,6 +158,15 @@ test "the last page accounts for every sack, and offers another tour" {
   (key, seed) = each(("r", 7), ("n", 8))
   fresh = player.type_keys(key)
   expect fresh.contains("Day 1 of 30, morning") and fresh.contains("Seed {seed}")
+}
+
+test "the last page counts a party that never came as neither a banquet nor a snub" {
+  letters = [letter_from("Bishop", 1), letter_from("Earl", 2)]
+  var tour = Game.new(high_street(), letters)
+  play(edit tour, [:chalk(0, 2), :chalk(1, 1)])
+  var player = Player.playing(tour)
+  screen = player.type_keys("w".repeat(20))
+  expect screen.contains("Dismissed") and screen.contains("guests had 1 banquet and 0 snubs.")
 }
 
 test "the last page counts the sacks on the mules as carried" {
@@ -243,6 +255,9 @@ test "a tour can be won from the keyboard" {
   expect screen.contains("Bread until spring")
     and screen.contains("Every town has enough for winter.")
   expect screen.contains("With 2♥ and 15 crowns, you score 35. She names you Yeoman of the Chalk.")
+
+  // The fourth party's only mark is a day too late for the tour.
+  expect screen.contains("The Queen's guests had 2 banquets and 1 snub.")
 }
 
 test "the longest random seed fits in the header" {
