@@ -131,10 +131,11 @@ fn stay(trial: Game, leg: outlook.Leg) {
   }
 }
 
-// What the new mark means for each party that had none.
+// What the new mark means for the parties that are expected.
 fn guests(trial: Game, leg: outlook.Leg) {
+  if trial.world.guests.expected().is_empty() { return }
   plan = outlook.forecast(trial)
-  if leg.visit is not none or not plan.unplaced.is_empty() { ui.label("") }
+  ui.label("")
   if leg.visit is some(visit) {
     ui.text(
       "The {visit.letter.party} joins it: {words.sacks(visit.needed)} are needed.",
@@ -145,6 +146,8 @@ fn guests(trial: Game, leg: outlook.Leg) {
       :snub(lacking) => ui.text("With {words.sacks(lacking)} lacking, that's a snub!", palette.bad)
       :unknown => ui.text("Inspect the barn, or risk a snub.", palette.warning)
     }
+  } else if plan.unplaced.is_empty() {
+    ui.text("Every party joins an earlier mark.", palette.plain)
   }
 
   for letter in plan.unplaced {

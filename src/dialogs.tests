@@ -221,6 +221,9 @@ test "chalking says what a mark means for each party that has none" {
   play(edit tour, [:inspect])
   expect chalking_text(tour, 1, 1).contains("There's enough for the banquet of 8.")
   expect chalking_text(tour, 1, 2).contains("With 8 sacks lacking, that's a snub!")
+
+  play(edit tour, [:chalk(1, 1), :chalk(2, 1), :ride(1)])
+  expect chalking_text(tour, 0, 1).contains("Every party joins an earlier mark.")
 }
 
 test "chalking says when a mark leaves a party no way to come" {
