@@ -84,6 +84,7 @@ pub type Game {
 pub fn Game.new(take realm: Kingdom, post: [Letter] = []) -> Game {
   claim result.favor == 6 and result.crowns == 30
   claim result.world.grain.on_wagons == 50 and result.world.court.nights_left == 3
+  claim result.world.guests.letters.is_empty() and result.post == post
 
   Game { town: realm.capital, world: World.new(realm), post }
 }
