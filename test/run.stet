@@ -32,6 +32,11 @@ fn main() {
   terminal.add(" i".bytes)
   wait_for(terminal, edit screen, "Day 1 of 30, afternoon")
 
+  terminal.add("p".bytes)
+  wait_for(terminal, edit screen, "Your plan")
+  terminal.add("pw".bytes)
+  wait_for(terminal, edit screen, "Day 5 of 30, morning")
+
   // An officer who only waits is dismissed long before winter.
   terminal.add(" ".repeat(90).bytes)
   wait_for(terminal, edit screen, "Dismissed")
