@@ -1,6 +1,6 @@
 # Ahead of the Queen
 
-Ride ahead of a ravenous royal procession, choosing its stops while villagers hide their food from the news of your coming. It's a full-screen terminal game, and needs a window of at least 80 by 24.
+Ride ahead of a ravenous royal procession, choosing its stops while villagers hide their food from the news of your coming. It's a full-screen terminal game, and needs a window of at least 80 by 24. The map needs color: without it, warned, short and inspected towns look alike.
 
     stet build
     tmp/main             # a random kingdom
@@ -13,6 +13,8 @@ Ride to a town, inspect its three barns, and chalk a door that it can spare, wit
 
 Word of each emptied barn runs along the market roads, and the towns that hear it start hiding grain. So lead the court down a lane, where gossip doesn't go, or pay a reeve to guard your marks before the word arrives. Hidden grain still feeds its town in winter.
 
+Four parties of guests invite themselves, each by a letter five days ahead. A party joins the first mark that the court moves into once it's due. If that door holds its banquet on top of the tally, you gain favor and crowns, and if not, the snub costs favor. So be ready to race grain to a door that you've already chalked. A banquet also eats what the wagons would have carried on.
+
 | Key | What it does |
 |-|-|
 | Arrows, `hjkl`, or a town's capital letter | Look at a town |
@@ -22,6 +24,8 @@ Word of each emptied barn runs along the market roads, and the towns that hear i
 | `b` | Bargain with the reeve: for an oath, to open his pit, or for grain |
 | `u` | Unload your mules into a barn |
 | Space | Wait for one watch, which is a third of a day |
+| `w` | Wait until a letter comes, the court moves in, something costs favor or the tour ends |
+| `p` | Your plan: every waiting mark, the guests, and who has grain to sell. Up, Down, `j`, `k`, Page Up and Page Down scroll it |
 | `c`, `?`, `q` | The latest of the chronicle, help, quit |
 
 NOTES.md has the exact numbers.
@@ -43,7 +47,13 @@ These hold for any orders in any kingdom. Those about time passing are claimed o
 - A mark goes to the back of the court's queue, and is never changed or dropped. When the court moves in, it's at the oldest mark that's left, in that mark's town. It empties that barn, and stays for the tally's nights.
 - The court changes towns only along a road, in just the time that the road takes, and doesn't dawdle when it has a mark to go to.
 - Foragers go out just when a mark falls short of its tally, or the wagons lack a dinner. They strip whole barns within one road of the court, the nearest first and the fullest among equals, and touch no pit. They go on until they've made up what was lacking or nothing is left nearby, and take no barn after that.
-- The court eats 10 sacks a night if it has them, and more only at a farewell feast.
+- The court eats 10 sacks a night if it has them, and more only at a farewell feast. Nothing else is eaten but a banquet.
+
+**Guests**
+- Every seed has four letters, one in each span of days in NOTES.md, each for a banquet of 6 to 10 sacks. Each comes as its day ends, and no party is expected without one.
+- A party joins just when the court moves in on or after its due day, and no older party is waiting. A mark takes one party, and no party comes twice.
+- The banquet is eaten, at once, just when the barn itself covers both it and the tally. Otherwise the party eats nothing. So guests eat only what was behind the door beyond its tally.
+- When the court moves in, foragers go out only for the tally, and never for a banquet. Guests change no mark or stay.
 
 **The officer**
 - You ride only along a road, at a league a watch.
@@ -61,8 +71,9 @@ These hold for any orders in any kingdom. Those about time passing are claimed o
 - That the court takes the quickest way, and so does get to each mark.
 - That word does set out from each emptied town, and reaches every town in range by the shortest way first.
 - Which offers a reeve takes. His price for a number of sacks is proved, and so is that he takes his full price, and no less once he's offended. That he's asked about the right sacks and the right town's fear is tested, and so is his lowest price.
-- That inspecting, waiting and a refused offer each use up a watch.
+- That inspecting, waiting and a refused offer each use up a watch, and that `w` is the same as pressing Space until there's news.
+- That the game is given its seed's letters, and that no screen gives one away early. The code that draws and forecasts can't read a letter until it has come.
 - The chronicle and your counts, which are checked against the barns through whole tours of random orders.
-- The forecasts, which are compared with what then happens. They leave out what foragers will take, and the screen says when that may matter.
+- The forecasts and the plan, which are compared with what then happens if no more letters come. They leave out what foragers will take, and the screen says when that may matter.
 - The screen and the keys, including that they show the proved numbers and give the orders that you meant.
-- The rest of a fair start. Generated kingdoms are checked for roads to every town and enough to spare for the whole tour, and a simple scripted officer wins seeds 0 to 39 by some route. Nothing guarantees that every seed can be won.
+- The rest of a fair start. Generated kingdoms are checked for roads to every town and enough to spare for the whole tour and its banquets, and a simple scripted officer wins seeds 0 to 39 by some route. Nothing guarantees that every seed can be won.
