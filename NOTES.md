@@ -1,7 +1,7 @@
 # Notes
 
 ## Open questions about the spec
-None.
+1. Should a reeve bury the barns of a town that word has never reached? The ticket for burying doesn't rule it out, but rule 2 does, and the ticket doesn't name that rule. So he refuses there, and the list of deals says why. To allow it, rule 2 would have to leave out a burial that I pay for.
 
 ## Rules that must always hold
 1. Every sack is stored, hidden, carried or eaten. None appears and none vanishes.
@@ -12,6 +12,8 @@ None.
 6. Every kingdom gives me a fair start: I can reach every town, none starts hungry, and there's enough to spare for the whole tour, with its banquets.
 7. No party comes without a letter, or before its due day, and none comes twice.
 8. Guests eat only what was behind the door beyond its tally. Foragers never go out to make up a banquet.
+9. Burying takes nothing from behind a chalked door, from my mules or from another town.
+10. Burying leaves the town with just as much for winter as it had.
 
 ## Other rules
 - A kingdom is never rolled again. Rule 6's grain to spare rests on long odds, and nothing makes sure of a winning route, but careful play must win seeds 0 to 39.
@@ -31,9 +33,11 @@ None.
 - The seed alone decides the letters, and they change nothing in its kingdom. Nothing on the screen gives one away before it comes.
 - A party joins the first mark that the court moves into on or after its due day. A mark takes one party, the oldest. One that hasn't joined by winter never comes, and costs nothing. Guests change no mark, stay or route.
 - If what's behind the door covers both tally and banquet, the banquet is eaten at once, and earns 1 favor and 5 crowns. What's on the wagons, hidden or foraged doesn't count. Otherwise the party is snubbed, and leaves without eating. A mark that's short of its own tally costs and forages as well.
-- The officer starts with 30 crowns. A reeve deals only after an inspection. He asks 5 for an oath, which lasts all tour, 1 for every 5 sacks in his pit, and 1 for every 2 that he sells, and double while his town is afraid.
+- The officer starts with 30 crowns. A reeve deals only after an inspection. He asks 5 for an oath, which lasts all tour, 1 for every 5 sacks in his pit, 1 for every 2 that he sells, and 1 for every 10 that he buries. Each price is rounded up, and then doubled while his town is afraid.
 - Each reeve has a secret lowest price, which his temper hints at. After turning down one offer, he takes only his full price.
 - The mules carry 10 sacks. A reeve sells from his fullest unchalked barn, and only what his town can spare, counting its pit but not its chalked barns.
+- A reeve buries all that's in his town's unchalked barns, at once. He does it in any town that word has ever reached, even one that's calm again. It costs no favor, and sets off no word.
+- Buried sacks are like any others in the pit. Each goes back to its own barn when the pit is dug up, and a calm town brings them back at its usual pace.
 - The map always shows where word and the court are, and which towns are short. What's on a road is drawn a little to one side where it would cover something. A barn's count is as of the officer's last visit, or the last time that the court moved in at that town or took from it.
 - The map needs color, which is all that tells a warned or short town from an inspected one. The briefing says so.
 - Forecasts stop at winter. They allow for the parties that have written and the warnings that the marks will set off. They take a barn that wasn't inspected to hold just enough for its tally, and foretell neither a banquet nor a snub there.
