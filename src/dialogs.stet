@@ -168,6 +168,7 @@ fn request(tour: Game, deal: Deal) -> Text {
     :oath => "Swear to keep chalked barns full"
     :open_pit => "Dig up {words.sacks(tour.sacks_in(deal))}"
     :buy_grain => "Sell you {words.sacks(tour.sacks_in(deal))}"
+    :bury => "Bury {words.sacks(tour.sacks_in(deal))}"
   }
 }
 

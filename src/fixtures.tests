@@ -61,3 +61,15 @@ pub fn bishop_at_town_9(take realm: Kingdom) -> Game {
   play(edit tour, [:chalk(0, 1), :ride(9), :inspect, :chalk(0, 2)])
   tour
 }
+
+// The officer has 20 crowns, and is in town 2, which word reached a watch ago. Its tithe barn is
+// chalked and holds 24, its mill 17 and its inn 8. Its pit holds 2 from each.
+pub fn in_warned_town() -> Game {
+  var realm = high_street()
+  for (barn, sacks) in [(3, 40), (6, 26), (7, 19), (8, 10)] { realm.harvest[barn] = sacks }
+  var tour = Game.new(realm)
+  play(edit tour, [:ride(1), :inspect, :offer(:oath, 10), :chalk(0, 4), :ride(2), :inspect])
+  wait_until(edit tour, 17)
+  play(edit tour, [:chalk(0, 2)])
+  tour
+}

@@ -39,6 +39,8 @@ pub table Refusal  | message: Str {
   nothing_hidden   | "Nothing is hidden here."
   mules_are_full   | "Your mules can carry no more."
   nothing_to_spare | "He has no grain to spare."
+  nothing_to_bury  | "There's nothing to bury in unchalked barns."
+  never_warned     | "He'll bury nothing until word has come."
   not_on_mules     | "There isn't enough on your mules. A reeve may sell you grain."
   cannot_pay       | "You don't have that many crowns."
 }
@@ -113,6 +115,7 @@ spec fn is_allowed(tour: Game, order: Order) -> Bool {
       :oath => not state.sworn.has(here)
       :open_pit => state.grain.hidden[3 * here..3 * here + 3].sum() > 0
       :buy_grain => on_sale(state, here) > 0
+      :bury => in_fullest_unchalked(state, here) > 0 and state.news.has_reached(here, state.now)
     }
     :unload(_, sacks) => sacks <= state.grain.on_mules
     :wait => true
@@ -133,6 +136,8 @@ pub fn Game.refusal(self, order: Order) -> Refusal? {
     :offer(:open_pit, _) if @world.grain.hidden_in(@town) == 0 => :nothing_hidden
     :offer(:buy_grain, _) if @world.grain.on_mules == mule_room => :mules_are_full
     :offer(:buy_grain, _) if @lot_for_sale() is none => :nothing_to_spare
+    :offer(:bury, _) if @sacks_in(:bury) == 0 => :nothing_to_bury
+    :offer(:bury, _) if not @world.news.has_heard(@town, @world.now) => :never_warned
     :unload(_, sacks) if sacks > @world.grain.on_mules => :not_on_mules
     :offer(_, crowns) if crowns > @crowns => :cannot_pay
     else => none
@@ -153,6 +158,9 @@ pub fn Game.begin(edit self, order: Order) {
 
   // An order moves sacks only between the mules and the barns and pit of the officer's own town.
   claim @town == old @town and moves_sacks_only_in(@town, (old @world).grain, @world.grain)
+
+  // Only a burial puts any in the pit.
+  claim order is :offer(:bury, _) or hides_nothing((old @world).grain, @world.grain)
 
   // It sends no word, and moves neither the clock nor the court.
   claim @world.now == (old @world).now and @world.news == (old @world).news
@@ -220,6 +228,10 @@ spec fn is_done(deal: Deal, town: TownId, before: World, after: World) -> Bool {
         after.grain.stored[barn] == before.grain.stored[barn]
           or unpromised(before, barn) == in_fullest_unchalked(before, town) > 0
       }
+    :bury => after.sworn == before.sworn and every barn in 3 * town..3 * town + 3 {
+      after.grain.stored[barn] == before.grain.stored[barn] - unpromised(before, barn)
+        and after.grain.hidden[barn] == before.grain.hidden[barn] + unpromised(before, barn)
+    }
   }
 }
 
@@ -233,12 +245,14 @@ spec fn moves_sacks_only_in(town: TownId, before: Grain, after: Grain) -> Bool {
   after.on_wagons == before.on_wagons
     and after.eaten == before.eaten
     and every barn in 0..barn_count {
-      if barn / 3 == town {
-        after.hidden[barn] <= before.hidden[barn]
-      } else {
+      if barn / 3 != town {
         after.stored[barn] == before.stored[barn] and after.hidden[barn] == before.hidden[barn]
       }
     }
+}
+
+spec fn hides_nothing(before: Grain, after: Grain) -> Bool {
+  every barn in 0..barn_count { after.hidden[barn] <= before.hidden[barn] }
 }
 
 spec fn is_in_same_place(before: Court, after: Court) -> Bool {
@@ -289,7 +303,7 @@ fn Game.lot_for_sale(self) -> Haul? {
 
 // A reeve sells from his fullest unchalked barn, and only what his town can do without.
 pub fn Game.lot_in(self, town: TownId, count: Count, room: Int) -> Haul? {
-  unchalked = barns_of(town).filter(barn => not @world.court.is_chalked(barn))
+  unchalked = @world.unchalked_barns(town)
   kept = unchalked.sum(barn => count.stored[door_of(barn)]) + count.hidden
   spare = kept - @world.kingdom.towns[town].winter_need
   barn = try unchalked.max_by(barn => count.stored[door_of(barn)])
@@ -303,6 +317,7 @@ pub fn Game.sacks_in(self, deal: Deal) -> Size {
     :oath => 0
     :open_pit => @world.grain.hidden_in(@town)
     :buy_grain => @lot_for_sale()?.sacks else 0
+    :bury => @world.unchalked_barns(@town).sum(barn => @world.grain.stored[barn])
   }
 }
 
@@ -317,7 +332,9 @@ fn Game.would_accept(self, deal: Deal, crowns: Size) -> Bool {
 
 // An offer that's taken costs only its crowns, and one that's turned down costs only a watch.
 fn Game.haggle(edit self, deal: Deal, crowns: Size) {
+  proved require if deal is :bury { @world.news.has_reached(@town, @world.now) }
   claim moves_sacks_only_in(@town, (old @world).grain, @world.grain)
+  claim deal is :bury or hides_nothing((old @world).grain, @world.grain)
   claim if (old self).would_accept(deal, crowns) { is_done(deal, @town, old @world, @world) }
 
   if not @would_accept(deal, crowns) {
@@ -336,9 +353,10 @@ fn Game.haggle(edit self, deal: Deal, crowns: Size) {
       prove unpromised(old @world, lot.barn) == in_fullest_unchalked(old @world, @town) > 0
       @world.load_mules(lot.barn, lot.sacks)
 
-      // This is the slowest of the three deals to prove, so it gets a search of its own.
+      // This is the slowest of the deals to prove, so it gets a search of its own.
       prove is_done(:buy_grain, @town, old @world, @world)
     }
+    :bury => @world.bury(@town)
   }
 }
 

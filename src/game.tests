@@ -1,5 +1,5 @@
 import ./fixtures {
-  bishop_at_town_9, high_street, letter_from, play, street_with_barns, wait_until,
+  bishop_at_town_9, high_street, in_warned_town, letter_from, play, street_with_barns, wait_until,
 }
 
 test "riding takes a watch a league, inspecting takes one, and chalking none" {
@@ -133,6 +133,126 @@ test "a reeve only tops up mules that are partly loaded, from his fullest barn" 
   var game = Game.new(high_street())
   play(edit game, [:inspect, :offer(:buy_grain, 5), :unload(2, 3), :offer(:buy_grain, 2)])
   expect game.world.grain.on_mules == 10 and game.counts.get(0)?.stored == [10, 20, 20]
+}
+
+// The barns and the pit of the officer's town. His count has to agree with them.
+fn barns_and_pit(game: Game) -> (List<Size>, Size) {
+  count = game.fresh_count(game.town)
+  expect game.counts.get(game.town) == count
+  (count.stored, count.hidden)
+}
+
+test "a reeve buries the unchalked barns at once, and digs each sack back into its own" {
+  before = in_warned_town()
+  expect barns_and_pit(before) == ([24, 17, 8], 6) and before.crowns == 20
+  expect before.sacks_in(:bury) == 25 and before.asking_price(:bury) == 6
+
+  var game = copy before
+  play(edit game, [:offer(:bury, 6)])
+  expect barns_and_pit(game) == ([24, 0, 0], 31) and game.crowns == 14
+  expect game.world.now == before.world.now and game.favor == before.favor
+  expect game.world.news == before.world.news
+
+  expect game.asking_price(:open_pit) == 14
+  play(edit game, [:offer(:open_pit, 14)])
+  expect barns_and_pit(game) == ([26, 19, 10], 0)
+}
+
+test "a burial can be haggled over, and an offer that's too low buries nothing" {
+  var game = in_warned_town()
+  play(edit game, [:offer(:bury, 4)])
+  expect barns_and_pit(game) == ([24, 0, 0], 31) and game.crowns == 16
+
+  game = in_warned_town()
+  play(edit game, [:offer(:bury, 3)])
+  expect barns_and_pit(game) == ([23, 15, 6], 11) and (game.world.now, game.crowns) == (18, 20)
+  expect game.sacks_in(:bury) == 21 and game.asking_price(:bury) == 6
+  expect game.would_accept(:bury, 6) and not game.would_accept(:bury, 5)
+}
+
+test "there's nothing to bury once the barns are buried or chalked" {
+  var game = in_warned_town()
+  if each(true, false) {
+    play(edit game, [:offer(:bury, 6)])
+  } else {
+    play(edit game, [:chalk(1, 1), :chalk(2, 1)])
+  }
+
+  before = game
+  expect game.begin(:offer(:bury, 6)) fails :nothing_to_bury
+  expect game == before
+}
+
+test "a chalked door isn't buried, or paid for" {
+  var game = in_warned_town()
+  play(edit game, [:chalk(2, 1)])
+  expect game.sacks_in(:bury) == 17 and game.asking_price(:bury) == 4
+  play(edit game, [:offer(:bury, 4)])
+  expect barns_and_pit(game) == ([24, 0, 8], 23) and game.crowns == 16
+}
+
+test "foragers pass over buried barns, and go to the next town" {
+  var realm = high_street()
+  realm.harvest[3] = 40
+  for place, sacks in [16, 13, 16, 18, 11, 7] { realm.harvest[6 + place] = sacks }
+
+  // Town 3 is the nearest to town 2, and no word gets there.
+  for edit road in realm.roads {
+    if road.from + road.to == 1 + 2 { road.leagues = 3 }
+    if road.from + road.to == 2 + 3 { road.kind = :lane }
+  }
+
+  var game = Game.new(realm)
+  play(edit game, [:ride(1), :chalk(0, 3), :ride(2), :inspect, :chalk(2, 2)])
+  wait_until(edit game, 19)
+  play(edit game, [:offer(:oath, 10), :wait])
+  expect barns_and_pit(game) == ([12, 9, 15], 9)
+  play(edit game, [:offer(:bury, 6)])
+  expect barns_and_pit(game) == ([0, 0, 15], 30)
+
+  game = after_morning(game, 21, 7)
+  expect game.chronicle.last_items(2).map(entry => entry.event)
+    == [:moved_in(Mark { barn: 8, nights: 2 }, 15, 5), :foraged(Haul { barn: 9, sacks: 18 })]
+  expect game.world.grain.stored[9..12] == [0, 11, 7]
+  expect game.world.is_afraid(2) and barns_and_pit(game) == ([0, 0, 0], 30) and game.favor == 6
+}
+
+test "a reeve buries nothing until word has reached his town" {
+  var game = Game.new(high_street())
+  play(edit game, [:ride(1), :chalk(0, 2), :ride(2)])
+  expect game.begin(:offer(:bury, 12)) fails :not_inspected
+
+  // Word sets out at time 12, and gets here at 16.
+  play(edit game, [:inspect])
+  while game.world.now < 16 {
+    expect game.begin(:offer(:bury, 12)) fails :never_warned
+    play(edit game, [:wait])
+  }
+
+  play(edit game, [:offer(:bury, 12)])
+  expect barns_and_pit(game) == ([0, 0, 0], 60)
+}
+
+test "a town that's calm again buries at the plain price, and brings the sacks back as usual" {
+  var game = Game.new(high_street())
+  play(edit game, [:ride(1), :chalk(0, 2), :ride(0), :ride(9)])
+  play(edit game, [
+    :chalk(0, 2),
+    :chalk(1, 2),
+    :chalk(2, 2),
+    :ride(0),
+    :ride(1),
+    :ride(2),
+    :inspect,
+  ])
+  wait_until(edit game, 35)
+  expect not game.world.is_afraid(2) and barns_and_pit(game) == ([4, 4, 4], 48)
+  expect game.asking_price(:bury) == 2
+
+  play(edit game, [:offer(:bury, 2)])
+  expect barns_and_pit(game) == ([0, 0, 0], 60)
+  play(edit game, [:wait])
+  expect barns_and_pit(game) == ([1, 1, 1], 57)
 }
 
 test "a hungry night costs two favor, on top of one for having no mark" {

@@ -119,6 +119,13 @@ pub spec fn News.has_reached(self, town: TownId, now: Int) -> Bool {
   @journeys.any(journey => journey.road.to == town and journey.arrives <= now)
 }
 
+// Whether word has ever got to a town, which may be calm again by now.
+pub fn News.has_heard(self, town: TownId, now: Time) -> Bool {
+  claim result == @has_reached(town, now)
+
+  @journeys.any(journey => journey.road.to == town and journey.arrives <= now)
+}
+
 pub fn News.is_afraid(self, town: TownId, now: Time) -> Bool {
   claim if result { @has_reached(town, now) }
 

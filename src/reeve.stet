@@ -13,12 +13,14 @@ pub type Percent = Int where 0 <= it <= 100
 pub data Reeve { name: Text, temper: Temper, lowest_percent: Percent }
 
 // An oath keeps the chalked barns full, and opening the pit puts all that's hidden back. Grain
-// that's bought goes on the officer's mules.
-pub type Deal = oath | open_pit | buy_grain
+// that's bought goes on the officer's mules. Burying moves all that's in the unchalked barns to the
+// pit.
+pub type Deal = oath | open_pit | buy_grain | bury
 
 const oath_price = 5
 const pit_sacks_per_crown = 5
 const sale_sacks_per_crown = 2
+const burial_sacks_per_crown = 10
 
 // Everything costs double once the town has been warned.
 pub fn asking_price(deal: Deal, sacks: Size, is_afraid: Bool) -> Size {
@@ -27,12 +29,14 @@ pub fn asking_price(deal: Deal, sacks: Size, is_afraid: Bool) -> Size {
       :oath => 5
       :open_pit => (sacks + 4) / 5
       :buy_grain => (sacks + 1) / 2
+      :bury => (sacks + 9) / 10
     }
 
   price = match deal {
     :oath => oath_price
     :open_pit => sacks.ceil_div(pit_sacks_per_crown)
     :buy_grain => sacks.ceil_div(sale_sacks_per_crown)
+    :bury => sacks.ceil_div(burial_sacks_per_crown)
   }
 
   if is_afraid { 2 * price } else { price }

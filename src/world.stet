@@ -44,8 +44,10 @@ pub type World {
 }
   // A village hides food only after a warning has traveled there, on the kingdom's own roads.
   claim hides_only_if_warned(@grain, @news, @now)
-  claim every method { hides_only_while_afraid(old self, self) }
   claim @news.roads == @kingdom.roads
+
+  // Unless its reeve is paid to, it hides food only while it's afraid.
+  claim every method except [bury] { hides_only_while_afraid(old self, self) }
 
   // Word sets out from each town that the court has just taken from, and from no other.
   claim every method {
@@ -112,6 +114,16 @@ pub fn World.open_pit(edit self, town: TownId) {
   }
 
   for barn in barns_of(town) { @grain.dig_up(barn, @grain.hidden[barn]) }
+}
+
+pub fn World.unchalked_barns(self, town: TownId) -> List<BarnId> {
+  barns_of(town).filter(barn => not @court.is_chalked(barn))
+}
+
+pub fn World.bury(edit self, town: TownId) {
+  proved require @news.has_reached(town, @now)
+
+  for barn in @unchalked_barns(town) { @grain.hide(barn, @grain.stored[barn]) }
 }
 
 pub fn World.load_mules(edit self, barn: BarnId, sacks: Size) { @grain.load_mules(barn, sacks) }
