@@ -72,6 +72,29 @@ fn audit_watch(before: World, after: World, edit first_word: Map<Int, Int>) {
   }
 }
 
+// An order hides sacks only in a burial. That takes from this town's unchalked barns alone, once
+// word has come, and each sack stays with its own barn.
+fn audit_order(before: Game, after: Game, order: Order, first_word: Map<Int, Int>) {
+  (had, has) = (before.world.grain, after.world.grain)
+  is_burial = order is :offer(:bury, _) and after.activity is none
+  for barn in 0..barn_count {
+    is_chalked = before.world.court.marks_ahead().any(mark => mark.barn == barn)
+    if not is_burial {
+      expect has.hidden[barn] <= had.hidden[barn]
+    } else if barn / 3 == before.town and not is_chalked {
+      expect has.stored[barn] == 0 and has.hidden[barn] == had.hidden[barn] + had.stored[barn]
+    } else {
+      expect has.stored[barn] == had.stored[barn] and has.hidden[barn] == had.hidden[barn]
+    }
+  }
+
+  if is_burial {
+    expect first_word.get(before.town) is some(arrival) and arrival <= before.world.now
+    expect has.on_mules == had.on_mules
+    expect after.counts.get(after.town) == true_count(after.world, after.town)
+  }
+}
+
 fn sacks_lost(before: World, after: World, barn: Int) -> Int {
   before.grain.stored[barn]
     + before.grain.hidden[barn]
@@ -178,7 +201,9 @@ test "the rules hold whatever the officer does" (seed: Int, luck: u32, year: Yea
   sacks = all_sacks(tour.world)
   while tour.outcome() is none {
     order = any_order(tour, edit rng)
+    ordered = tour
     tour.begin(order) catch _ { continue }
+    audit_order(ordered, tour, order, first_word)
     if order is :chalk(door, _) { chalked.push(3 * tour.town + door) }
     expect all_sacks(tour.world) == sacks
 

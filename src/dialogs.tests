@@ -182,6 +182,7 @@ test "what the screen foretells comes true, unless it says that foragers may ups
   for _ in 0..16 {
     wander(edit tour, edit rng)
     if rng.below(5) > 0 { try_to(edit tour, :inspect) }
+    if rng.below(2) == 0 { try_to(edit tour, :offer(:bury, tour.asking_price(:bury))) }
     check_winters(tour)
 
     (door, nights) = (rng.below(3), rng.between(1, 2))

@@ -1,7 +1,7 @@
 import random
 import extra/tui
 import ./fixtures {
-  bishop_at_town_9, high_street, letter_from, play, street_with_barns, wait_until,
+  bishop_at_town_9, high_street, in_warned_town, letter_from, play, street_with_barns, wait_until,
 }
 import ./generate
 import ./guests
@@ -121,6 +121,53 @@ test "bargaining with a reeve" {
   expect screen.contains("pockets 5 crowns") and screen.contains(", sworn")
 }
 
+test "the list of deals prices a burial, and then says that there's nothing to bury" {
+  var player = Player.playing(in_warned_town())
+  list = player.type_keys("b")
+  expect plan_rows(list).any(row => row.starts_with("4 Bury 25 sacks 6 crowns"))
+  expect list.contains("1-4 ask")
+  expect player.type_keys("4").contains("Bury 25 sacks? He asks 6.")
+  expect player.type_keys("\r").contains("Odo pockets 6 crowns")
+
+  buried = player.app.game
+  expect player.type_keys("b").contains("4 There's nothing to bury in unchalked barns.")
+  _ = player.type_keys("4\r")
+  expect player.app.game == buried and player.app.dialog == :choosing_deal
+}
+
+test "the list of deals says why a town that was never warned won't bury" {
+  var player = Player.new()
+  expect player.type_keys("ib").contains("4 He'll bury nothing until word has come.")
+  before = player.app.game
+  _ = player.type_keys("4\r")
+  expect player.app.game == before
+}
+
+test "the notes and the plan show a burial at once" {
+  var player = Player.new()
+  before = player.type_keys("i1\rwwR\ri")
+  for part in [
+    "Warned, and hiding", "tithe barn 22", "mill        6", "inn         6", "hidden     36",
+  ] {
+    expect before.contains(part)
+  }
+
+  expect plan_rows(player.type_keys("p")).any(row => row.starts_with("Ryeton here"))
+  expect plan_rows(player.type_keys("pb")).any(row => row.starts_with("4 Bury 34 sacks 8 crowns"))
+
+  after = player.type_keys("4\r")
+  for part in ["tithe barn  0", "mill        0", "inn         0", "hidden     70"] {
+    expect after.contains(part)
+  }
+
+  for part in ["Day 8 of 30, afternoon", "needs 32, keeps 70", "Favor ♥♥♥♥·"] {
+    expect before.contains(part) and after.contains(part)
+  }
+
+  expect after.contains("22 crowns")
+  expect not plan_rows(player.type_keys("p")).any(row => row.starts_with("Ryeton"))
+}
+
 test "grain can be bought, and unloaded into another barn" {
   var player = Player.new()
   expect player.type_keys("u").contains("There isn't enough on your mules.")
@@ -206,7 +253,7 @@ fn any_key(edit rng: random.Rng) -> tui.Key {
   match rng.below(12) {
     0 => :escape
     1..=3 => :enter
-    else => :char(rng.choice("hjklii123bbu cprwé".char_list()) else panic("there are keys"))
+    else => :char(rng.choice("hjklii1234bbu cprwé".char_list()) else panic("there are keys"))
   }
 }
 
@@ -344,7 +391,7 @@ test "w stops for a letter, and Space then waits for only one watch" {
   expect player.type_keys(" ").contains("Day 3 of 30, afternoon")
 }
 
-// The plan's rows, with single spaces between their columns.
+// The rows of the plan or another box, with single spaces between their columns.
 fn plan_rows(screen: Str) -> List<Text> {
   screen.lines().filter(line => line.starts_with("│")).map(line => {
     line.replace("│", "").words().map(word => "{word}").join(" ")
