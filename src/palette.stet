@@ -19,11 +19,11 @@ pub const market_road = Style { ..plain, color: :numbered(222) }
 pub const lane = Style { ..plain, color: :numbered(110) }
 
 // Shows a row of keys, each with what it does.
-pub fn key_line(keys: [(Str, Str)]) {
+pub fn key_line(keys: [(Str, Str)], gap: Str = "  ") {
   var runs = List<Run>()
   for (key, meaning) in keys {
-    gap = if runs.is_empty() { " " } else { "  " }
-    runs.push(Run { text: "{gap}{key}", style: rider })
+    runs.push(Run { text: if runs.is_empty() { " " } else { gap }, style: faint })
+    runs.push(Run { text: key, style: rider })
     runs.push(Run { text: " {meaning}", style: faint })
   }
 

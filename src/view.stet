@@ -23,12 +23,14 @@ const watch_time = 250ms
 
 // The arrow keys are left to the briefing, since there's no room for them here.
 const keys = [
-  ("Enter", "ride"),
-  ("i", "inspect"),
-  ("1-3", "chalk"),
-  ("b", "reeve"),
+  ("Enter", "go"),
+  ("i", "look"),
+  ("1-3", "mark"),
+  ("b", "deal"),
   ("u", "unload"),
   ("Space", "wait"),
+  ("w", "skip"),
+  ("p", "plan"),
   ("?", "help"),
   ("q", "quit"),
 ]
@@ -84,7 +86,7 @@ fn board(state: App) {
     })
 
     if state.notice.is_empty() {
-      palette.key_line(keys)
+      palette.key_line(keys, gap: "│")
     } else {
       ui.label(" {state.notice}", palette.gold)
     }

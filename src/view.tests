@@ -178,7 +178,8 @@ test "grain can be bought, and unloaded into another barn" {
 
 test "the briefing and every key fit on the smallest screen" {
   var player = Player.new()
-  expect player.screen().contains("? help") and player.screen().contains("q quit")
+  expect player.screen().lines().last()
+    == " Enter go│i look│1-3 mark│b deal│u unload│Space wait│w skip│p plan│? help│q quit"
   screen = player.type_keys("?")
   expect screen.contains("Four hundred courtiers") and screen.contains("to horse!")
   expect not screen.contains("…")
