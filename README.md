@@ -13,6 +13,8 @@ Ride to a town, inspect its three barns, and chalk a door that it can spare, wit
 
 Word of each emptied barn runs along the market roads, and the towns that hear it start hiding grain. So lead the court down a lane, where gossip doesn't go, or pay a reeve to guard your marks before the word arrives. Hidden grain still feeds its town in winter.
 
+Foragers never find a pit. Once word has reached a town, you can pay its reeve to bury all that's in its unchalked barns, with `b` and then `4`. Chalk first, since he buries every door that has no mark. A town that's calm again slowly brings the sacks back.
+
 Four parties of guests invite themselves, each by a letter five days ahead. A party joins the first mark that the court moves into once it's due. If that door holds its banquet on top of the tally, you gain favor and crowns, and if not, the snub costs favor. So be ready to race grain to a door that you've already chalked. A banquet also eats what the wagons would have carried on.
 
 | Key | What it does |
@@ -21,10 +23,10 @@ Four parties of guests invite themselves, each by a letter five days ahead. A pa
 | Enter | Ride one road toward it |
 | `i` | Inspect the barns where you are |
 | `1` `2` `3` | Chalk a door. You see what the mark will lead to before you make it |
-| `b` | Bargain with the reeve: for an oath, to open his pit, or for grain |
+| `b` | Bargain with the reeve: for an oath, to open his pit, for grain, or to bury the barns |
 | `u` | Unload your mules into a barn |
 | Space | Wait for one watch, which is a third of a day |
-| `w` | Wait until a letter comes, the court moves in, something costs favor or the tour ends |
+| `w` | Skip ahead: wait until a letter comes, the court moves in, something costs favor or the tour ends |
 | `p` | Your plan: every waiting mark, the guests, and who has grain to sell. Up, Down, `j`, `k`, Page Up and Page Down scroll it |
 | `c`, `?`, `q` | The latest of the chronicle, help, quit |
 

@@ -39,8 +39,8 @@ pub fn briefing() {
   point(
     "Reeves",
     palette.gold,
-    "can be paid to guard your marks, dig up a pit, or sell grain for your mules. "
-      + "They come cheaper before the word does.",
+    "can be paid to guard your marks, dig up a pit, sell you grain or, "
+      + "once word has come, bury the barns. Fear doubles their prices.",
   )
   point(
     "Guests",

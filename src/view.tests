@@ -186,6 +186,10 @@ test "the briefing and every key fit on the smallest screen" {
   for part in ["the snub costs favor.", "p for your plan", "w to wait", "The map needs color."] {
     expect screen.contains(part)
   }
+
+  expect screen.contains("bury the barns. Fear doubles their prices.")
+  expect screen.lines()[0].starts_with("╭ Ahead of the Queen")
+    and screen.lines()[23].starts_with("╰")
 }
 
 test "quitting in the middle of a tour asks first" {
