@@ -39,11 +39,12 @@ These hold for any orders in any kingdom. Those about time passing are claimed o
 - Stored, hidden, carried and eaten sacks always add up to what the tour began with.
 - An order moves sacks only between the mules and the barns and pit of the town where you are. The mules never hold more than 10.
 - A reeve sells as much as his town can spare, his fullest unchalked barn holds and the mules have room for, and no more. His town then has enough for winter even without its chalked barns.
+- A burial moves all that's in the town's unchalked barns to its pit, and digging it up puts each sack back in its own barn. It takes nothing from a chalked door, the mules or another town, and leaves the town with just as much for winter. It costs no favor, and sets off no word.
 
 **Word**
 - A town is recorded as emptied just when the court has taken sacks from it, in that same watch. Word sets out only then, and only from there.
 - It keeps to the market roads, takes two watches a league, goes six leagues at most, and never alarms the town that it's about.
-- A village hides food only in the five days after word has arrived there. It hides it and brings it back at just the pace in NOTES.md.
+- A village has food hidden only if word has arrived there, even when you pay for a burial. Apart from a burial, it hides food only in the five days after word has arrived, and hides it at just the pace in NOTES.md. A calm town brings it back at the pace given there too.
 
 **The court**
 - A mark goes to the back of the court's queue, and is never changed or dropped. When the court moves in, it's at the oldest mark that's left, in that mark's town. It empties that barn, and stays for the tally's nights.
@@ -73,7 +74,7 @@ These hold for any orders in any kingdom. Those about time passing are claimed o
 - That the court takes the quickest way, and so does get to each mark.
 - That word does set out from each emptied town, and reaches every town in range by the shortest way first.
 - Which offers a reeve takes. His price for a number of sacks is proved, and so is that he takes his full price, and no less once he's offended. That he's asked about the right sacks and the right town's fear is tested, and so is his lowest price.
-- That inspecting, waiting and a refused offer each use up a watch, and that `w` is the same as pressing Space until there's news.
+- That inspecting, waiting and a refused offer each use up a watch, that a deal that's struck doesn't, and that `w` is the same as pressing Space until there's news.
 - That the game is given its seed's letters, and that no screen gives one away early. The code that draws and forecasts can't read a letter until it has come.
 - The chronicle and your counts, which are checked against the barns through whole tours of random orders.
 - The forecasts and the plan, which are compared with what then happens if no more letters come. They leave out what foragers will take, and the screen says when that may matter.

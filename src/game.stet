@@ -199,6 +199,9 @@ pub fn Game.begin(edit self, order: Order) {
   // A town that sells grain keeps enough for winter, even if the court empties its chalked barns.
   claim if @world.grain.on_mules > (old @world).grain.on_mules { to_spare(@world, @town) >= 0 }
 
+  // A burial costs the court, the mules and the town's winter nothing.
+  claim if order is :offer(:bury, _) { is_harmless(@town, old @world, @world) }
+
   if @refusal(order) is some(reason) { fail reason }
   match order {
     :ride(town) => @activity = :riding(@road_to(town) else panic("the road was checked"), 0)
@@ -233,6 +236,14 @@ spec fn is_done(deal: Deal, town: TownId, before: World, after: World) -> Bool {
         and after.grain.hidden[barn] == before.grain.hidden[barn] + unpromised(before, barn)
     }
   }
+}
+
+spec fn is_harmless(town: TownId, before: World, after: World) -> Bool {
+  after.grain.on_mules == before.grain.on_mules
+    and verdict.own_sacks(after, town) == verdict.own_sacks(before, town)
+    and every mark in before.court.marks[before.court.reached..] {
+      after.grain.stored[mark.barn] == before.grain.stored[mark.barn]
+    }
 }
 
 spec fn is_unloaded(barn: BarnId, sacks: Size, before: Grain, after: Grain) -> Bool {

@@ -27,7 +27,7 @@ pub fn winter_shortage(state: World, town: TownId) -> Size {
   max(state.kingdom.towns[town].winter_need - sacks, 0)
 }
 
-spec fn own_sacks(state: World, town: TownId) -> Int {
+pub spec fn own_sacks(state: World, town: TownId) -> Int {
   state.grain.stored[3 * town..3 * town + 3].sum()
     + state.grain.hidden[3 * town..3 * town + 3].sum()
 }

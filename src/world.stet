@@ -122,6 +122,15 @@ pub fn World.unchalked_barns(self, town: TownId) -> List<BarnId> {
 
 pub fn World.bury(edit self, town: TownId) {
   proved require @news.has_reached(town, @now)
+  claim every barn in 0..barn_count {
+    if barn / 3 == town and not @court.is_chalked(barn) {
+      @grain.stored[barn] == 0
+        and @grain.hidden[barn] == (old @grain).hidden[barn] + (old @grain).stored[barn]
+    } else {
+      @grain.stored[barn] == (old @grain).stored[barn]
+        and @grain.hidden[barn] == (old @grain).hidden[barn]
+    }
+  }
 
   for barn in @unchalked_barns(town) { @grain.hide(barn, @grain.stored[barn]) }
 }
