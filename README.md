@@ -33,23 +33,24 @@ Four parties of guests invite themselves, each by a letter five days ahead. A pa
 NOTES.md has the exact numbers.
 
 ## What's proved
-These hold for any orders in any kingdom. Those about time passing are claimed of `Game.pass_watch`, which is the watch that the game runs.
+These hold for any orders in any kingdom. They're about what happens in the game: what the screen shows of it is only tested.
 
 **Sacks**
 - Stored, hidden, carried and eaten sacks always add up to what the tour began with.
 - An order moves sacks only between the mules and the barns and pit of the town where you are. The mules never hold more than 10.
-- A reeve sells as much as his town can spare, his fullest unchalked barn holds and the mules have room for, and no more. His town then has enough for winter even without its chalked barns.
+- A reeve sells the least of three amounts: what his town can spare, what his fullest unchalked barn holds, and what the mules have room for. Straight after a sale, the town's pit and unchalked barns hold enough for its winter.
 - A burial moves all that's in the town's unchalked barns to its pit, and digging it up puts each sack back in its own barn. It takes nothing from a chalked door, the mules or another town, and leaves the town with just as much for winter. It costs no favor, and sets off no word.
 
 **Word**
 - A town is recorded as emptied just when the court has taken sacks from it, in that same watch. Word sets out only then, and only from there.
 - It keeps to the market roads, takes two watches a league, goes six leagues at most, and never alarms the town that it's about.
-- A village has food hidden only if word has arrived there, even when you pay for a burial. Apart from a burial, it hides food only in the five days after word has arrived, and hides it at just the pace in NOTES.md. A calm town brings it back at the pace given there too.
+- A village has food hidden only if word has arrived there, even when you pay for a burial.
+- Villagers hide food by themselves only in the five days after word arrives. Once they're calm they bring it back to unchalked barns, even what you paid to bury. Both go at just the pace in NOTES.md.
 
 **The court**
 - A mark goes to the back of the court's queue, and is never changed or dropped. When the court moves in, it's at the oldest mark that's left, in that mark's town. It empties that barn, and stays for the tally's nights.
 - The court changes towns only along a road, in just the time that the road takes, and doesn't dawdle when it has a mark to go to.
-- Foragers go out just when a mark falls short of its tally, or the wagons lack a dinner. They strip whole barns within one road of the court, the nearest first and the fullest among equals, and touch no pit. They go on until they've made up what was lacking or nothing is left nearby, and take no barn after that.
+- Foragers go out just when a mark falls short of its tally, or the wagons lack a dinner. They strip whole barns within one road of the town that the court is in or last passed, the nearest first and the fullest among equals, and touch no pit. They go on until they've made up what was lacking or nothing is left nearby, and take no barn after that.
 - The court eats 10 sacks a night if it has them, and more only at a farewell feast. Nothing else is eaten but a banquet.
 
 **Guests**
@@ -61,7 +62,8 @@ These hold for any orders in any kingdom. Those about time passing are claimed o
 **The officer**
 - You ride only along a road, at a league a watch.
 - Favor and crowns rise and fall by just the amounts in NOTES.md, for what really happened in the watch. A sight pays only once.
-- A deal costs what you offered, and does what it says. An oath lasts all tour. A reeve takes offense just when he turns you down, and stays offended.
+- An offer that's taken costs just what you offered, and the deal is carried out. One that's turned down costs no crowns and moves no sacks.
+- An oath lasts all tour. A reeve takes offense just when he turns you down, and stays offended.
 - An order is refused just when a rule forbids it, and then changes nothing.
 - No town starts hungry, whatever the seed.
 - The verdict is a win exactly when 30 days have passed, some favor is left and every town has what it needs. It's a dismissal exactly when no favor is left. The score is 10 for each point of favor and 1 for each crown.
@@ -73,7 +75,8 @@ These hold for any orders in any kingdom. Those about time passing are claimed o
 ## What's only tested
 - That the court takes the quickest way, and so does get to each mark.
 - That word does set out from each emptied town, and reaches every town in range by the shortest way first.
-- Which offers a reeve takes. His price for a number of sacks is proved, and so is that he takes his full price, and no less once he's offended. That he's asked about the right sacks and the right town's fear is tested, and so is his lowest price.
+- What a reeve asks, and which offers he takes. The formulas are proved: the price for a number of sacks, that the full price is always enough, and that an offended reeve takes no less. That a deal gives them the right sacks, fear and offense is only tested, and so is his lowest price.
+- That inspecting a town is what opens its reeve's deals to you.
 - That inspecting, waiting and a refused offer each use up a watch, that a deal that's struck doesn't, and that `w` is the same as pressing Space until there's news.
 - That the game is given its seed's letters, and that no screen gives one away early. The code that draws and forecasts can't read a letter until it has come.
 - The chronicle and your counts, which are checked against the barns through whole tours of random orders.
