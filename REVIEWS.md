@@ -21,3 +21,22 @@ These follow the rules as they're written, but could cost a player a town.
 - 322 keys typed ahead, which took 1.5 s at 80 by 24 and 10 s at 400 by 120.
 - 70 tours of random rides, marks and deals, half with doubled harvests, of which 31 reached winter. In their 13,624 screens at 80 by 24 nothing panicked, and no line was cut short but the row of marks and the bar of a doubled barn.
 - Rule 6's grain to spare, for all 100,000 seeds that the game picks from. The leanest has 72 sacks over the tour's dinners and banquets. Whether each can be won wasn't tried.
+
+## 2027-01-08, of 7578161
+This looked where the review above didn't, and found one small bug, in the display alone. The code is the same, so that review's bug and questions still stand. Keys are given in the same way.
+
+### Bug: with 100 or more sacks in a pit, the day of the count is cut off
+- **Input:** `tmp/main --seed 136`, then Space, `i`, `1`, Enter, `2`, Enter, `W`, Enter, `i`, `w`, `w`, `b`, `4`, Enter, Space 8 times, `I`, Enter, `W`. That buries Wenden's barns, rides away on day 10, and looks back at its notes.
+- **Right answer:** "hidden 105 as of day 10". Nothing else on the screen tells how old a count is, and the ticket says that all of it must read well at 80 by 24.
+- **What it did:** It shows "hidden 105 as of day …", at 120 by 40 as well. A count from day 8 is shown whole. Only the richest towns have 100 sacks, so it's rare.
+
+### For the owner to decide
+1. **Should an oath warn that it will leave the town short?** "Keeps" counts the sacks that villagers will carry off from chalked doors, and an oath gives those to the court. Seed 7: Space, `i`, `1`, Enter, `w`, `R`, Enter, `i`, `1`, Enter, `2`, Enter. Ryeton "needs 32, keeps 33". Then `b`, `1`, Enter makes that "keeps 18". The deal shows only its price, and neither it nor the chalk can be taken back. This is like question 2 above.
+2. **Should a key stop `w`?** A key pressed while it runs jumps to its end, even Esc, and neither README.md nor NOTES.md says so. Seed 7: Space, `i`, `1`, Enter, `w`, and `w` again once the court has moved in. Press Esc when "Nowhere to go!" appears, on the morning of day 6. It's at once day 7, and a favor is lost, though there was a day left to chalk a door.
+3. **Should the map suit a terminal of 16 colors?** With `TERM=xterm`, `screen` or `linux` and no `COLORTERM`, its dark ground becomes plain green, yellow and cyan. Names are then light gray on those, and a warned town's name is the same bright yellow as the market roads. README.md says only that the map needs color. With 256 colors the ground stays dark.
+
+### What was tried, and was right
+- **The terminal, in the built program:** Ctrl-Z during `w` and in a small window, resizing before `fg`, a window of 1 by 1, Ctrl-C in a dialog, closing the terminal during `w`, and piped input or output. Pasted text, function and control keys, and non-ASCII letters change nothing on the map. It uses no processor time while idle.
+- **A long queue:** 43 waiting marks at seed 3, typed ahead in 0.4 s. The plan scrolls to its end, and opens at the top again. That tour ended in a dismissal on the last night, and `r` started it afresh.
+- **Late in a tour:** 300 careful tours were handed over to random keys, mostly between days 9 and 29, at four window sizes. In 36,583 screens nothing panicked, and nothing was cut short but the row of marks and the line above. Every mark was reached in the watch that was forecast. Every inspected barn held what was forecast, unless foragers might go out first.
+- **Whether a seed can be won,** which nothing guarantees: all of seeds 40 to 1239 can. The tests' careful officer wins all but 37 within 300 tries, and wider searches won those. The hardest were 932 and 1007.
