@@ -20,8 +20,17 @@ fn Player.playing(take tour: Game) -> Player {
   player
 }
 
-fn Player.screen(edit self) -> Text {
-  @session.render((edit provider) => with ui.View = edit provider { show(edit @app) }).text()
+fn Player.frame(edit self) -> tui.Frame {
+  @session.render((edit provider) => with ui.View = edit provider { show(edit @app) })
+}
+
+fn Player.screen(edit self) -> Text { @frame().text() }
+
+// Whether the screen has these words in this style's color.
+fn Player.shows(edit self, text: Str, style: tui.Style) -> Bool {
+  @frame()
+    .runs()
+    .any(row => row.any(run => run.text.contains(text) and run.style.color == style.color))
 }
 
 // Returns the screen once these keys have been typed, and whatever they started has ended.
@@ -103,6 +112,53 @@ test "a town's winter isn't promised when foragers are coming for it" {
     expect screen.contains("Winter: needs 25, keeps 26")
       and screen.contains("Foragers may take more")
   }
+}
+
+// Whether the town's notes warn of foragers, and whether the plan does.
+fn Player.forager_warnings(edit self) -> (Bool, Bool) {
+  plan = @type_keys("p")
+  (@type_keys("p").contains("Foragers may take more"), plan.contains("Foragers may go out"))
+}
+
+test "with no mark, foragers are announced from the morning that the wagons lack a dinner" {
+  var player = Player.new(0)
+  var screen = player.type_keys("i" + " ".repeat(13))
+  expect screen.contains("Day 5 of 30, evening") and screen.contains("10 sacks on the wagons")
+  expect player.shows("needs 37, keeps 59", palette.good)
+  expect player.forager_warnings() == (false, false)
+
+  for watch in ["morning", "afternoon", "evening"] {
+    screen = player.type_keys(" ")
+    expect screen.contains("Day 6 of 30, {watch}") and screen.contains(" 0 sacks on the wagons")
+    expect player.forager_warnings() == (true, true)
+  }
+
+  expect player.type_keys(" ").contains("needs 37, keeps 25")
+}
+
+// What's in the open box, without the notes beside it.
+fn box_text(screen: Str) -> Text {
+  screen.lines().filter_map(line => line.strip_prefix("│")?.cut_text("│").0).join("\n")
+}
+
+test "a mark that feeds the court in time takes the warning of foragers away" {
+  var player = Player.new(0)
+  screen = player.type_keys("i" + " ".repeat(16) + "2")
+  dialog = box_text(screen)
+  expect screen.contains("2 mill       16")
+  expect dialog.contains("Due on day 6.") and dialog.contains("needs 37, keeps 43")
+  expect not dialog.lower_ascii().contains("forage")
+
+  _ = player.type_keys("\r")
+  expect player.forager_warnings() == (false, false)
+
+  morning = player.type_keys(" ")
+  expect not player.app.game.chronicle.any(entry => entry.event is :foraged(_))
+  for part in ["Day 7 of 30, morning", "No marks ahead", " 6 sacks on the wagons"] {
+    expect morning.contains(part)
+  }
+
+  expect player.forager_warnings() == (true, true)
 }
 
 test "a door can be chalked unseen" {
