@@ -200,6 +200,50 @@ test "what the screen foretells comes true, unless it says that foragers may ups
   }
 }
 
+// Whether foragers really go out before tomorrow, even in vain, if no more orders are given.
+fn forages_today(tour: Game) -> Bool {
+  var state = copy tour.world
+  while state.now < 90 and state.now / 3 == tour.world.now / 3 {
+    for event in state.pass_watch() {
+      if event is :moved_in(_, _, 1..) | :wagons_ran_out | :went_hungry { return true }
+    }
+  }
+
+  false
+}
+
+fn plan_text(tour: Game) -> Text {
+  var session = ui.Session.new((80, 24))
+  session
+    .render((edit provider) => with ui.View = edit provider { plan_view.show(tour, 20) })
+    .text()
+}
+
+// This officer often lets the marks run out, and often chalks a door unseen.
+test "if foragers would go out today, the plan and every town's winter say that they may" (
+  seed: Int,
+  luck: u32,
+  year: Year,
+) {
+  var rng = random.new(luck)
+  var tour = new_tour(seed, year, edit rng)
+  while tour.outcome() is none {
+    if forages_today(tour) {
+      expect plan_text(tour).contains("Foragers may go out")
+      for town in 0..kingdom.town_count { expect winter_text(tour, town).contains("Foragers may") }
+    }
+
+    roads = tour.world.kingdom.roads.filter(road => road.from == tour.town)
+    try_to(edit tour, match rng.below(10) {
+      0 => :ride(roads[rng.below(roads.size)].to)
+      1 => :inspect
+      2 => :chalk(rng.below(3), rng.between(1, 3))
+      3 => :offer(Deal.all[rng.below(Deal.all.size)], min(tour.crowns, 10))
+      else => :wait
+    })
+  }
+}
+
 test "a town that's short and was never inspected shows what it has now" {
   var realm = high_street()
   realm.towns[0].winter_need = 61
