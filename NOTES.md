@@ -14,6 +14,7 @@
 8. Guests eat only what was behind the door beyond its tally. Foragers never go out to make up a banquet.
 9. Burying takes nothing from behind a chalked door, from my mules or from another town.
 10. Burying leaves the town with just as much for winter as it had.
+11. If foragers would go out today while I only wait, the screen says that they may.
 
 ## Other rules
 - A kingdom is never rolled again. Rule 6's grain to spare rests on long odds, and nothing makes sure of a winning route, but careful play must win seeds 0 to 39.
@@ -41,7 +42,8 @@
 - The map always shows where word and the court are, and which towns are short. What's on a road is drawn a little to one side where it would cover something. A barn's count is as of the officer's last visit, or the last time that the court moved in at that town or took from it.
 - The map needs color, which is all that tells a warned or short town from an inspected one. The briefing says so.
 - Forecasts stop at winter. They allow for the parties that have written and the warnings that the marks will set off. They take a barn that wasn't inspected to hold just enough for its tally, and foretell neither a banquet nor a snub there.
-- Forecasts leave out foraging, so the map turns a town red only once foragers have been. While the court may have to forage, the screen says so beside a town's winter, a new mark's figures, a banquet and the plan.
+- Forecasts leave out foraging, so the map turns a town red only once foragers have been. While the court may have to forage, the screen says so beside a town's winter, a new mark's figures, a banquet and the plan. A town that wasn't inspected says so only on the day that they may go out.
+- With no mark waiting, the screen warns of foragers from the morning that the wagons lack that night's dinner. A new mark that would feed the court in time takes the warning away, in its own figures too.
 - While a party is expected, the main screen shows the next one: its banquet, its mark or else its due day, and any sacks lacking. It also warns if the wagons will run out after any banquet that's to come.
 - The chronicle and the row of marks don't scroll. `c` shows the last 19 entries, and the row as many marks as fit.
 - `p` takes no time, and scrolls if it must. It lists every waiting mark, then the expected parties that have none, and then the inspected towns that could sell grain, nearest first. Their offers are to empty mules, by the last counts.

@@ -74,7 +74,7 @@ fn chalking(tour: Game, door: Door, nights: Nights) {
       palette.strong,
     )
     ui.label("")
-    if outlook.forecast(tour).may_forage {
+    if outlook.forecast(tour).may_forage_for_marks {
       ui.text("Foragers may go out first, and upset all this.", palette.warning)
     }
 

@@ -149,11 +149,9 @@ fn check_winters(tour: Game) {
   sequel = play_out(tour)
   for town in 0..kingdom.town_count {
     text = winter_text(tour, town)
-    if not text.contains("keeps") { continue }
-
     if text.contains("Foragers may take more") {
-      expect sequel.first_foray is not none or has_unseen_mark(tour)
-    } else {
+      expect sequel.first_foray is not none or has_unseen_mark(tour) or forages_today(tour)
+    } else if text.contains("keeps") {
       kept = sequel.end.grain.stored_in(town) + sequel.end.grain.hidden_in(town)
       expect text.trim_end().ends_with("keeps {kept}")
     }
@@ -231,6 +229,8 @@ test "if foragers would go out today, the plan and every town's winter say that 
     if forages_today(tour) {
       expect plan_text(tour).contains("Foragers may go out")
       for town in 0..kingdom.town_count { expect winter_text(tour, town).contains("Foragers may") }
+    } else if play_out(tour).first_foray is none and not has_unseen_mark(tour) {
+      expect not (plan_text(tour) + winter_text(tour, tour.town)).contains("Foragers")
     }
 
     roads = tour.world.kingdom.roads.filter(road => road.from == tour.town)

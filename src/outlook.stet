@@ -68,10 +68,14 @@ pub data Forecast {
   ends: Time,
   // The parties that are expected, and that no mark will take before winter.
   unplaced: List<Letter>,
-  // Whether foragers may go out before the marks end or winter comes. What they'd take, and the
-  // warnings that they'd set off, are left out of all the figures.
-  may_forage: Bool,
+  // Whether foragers may go out before the marks end or winter comes.
+  may_forage_for_marks: Bool,
+  // Whether they may go out before tomorrow, with or without a mark.
+  may_forage_today: Bool,
 }
+
+// What foragers would take, and the warnings that they'd set off, are left out of all the figures.
+pub fn Forecast.may_forage(self) -> Bool { @may_forage_for_marks or @may_forage_today }
 
 // Returns the place of the first mark that the wagons won't last to, after a banquet that's to
 // come.
@@ -118,7 +122,13 @@ pub fn forecast(tour: Game) -> Forecast {
     if found > 0 { news.spread(town_of(stop.mark.barn), stop.arrives) }
   }
 
-  Forecast { legs, ends: itinerary.ends, unplaced: guests.expected(), may_forage }
+  Forecast {
+    may_forage_for_marks: may_forage,
+    may_forage_today: may_lack_dinner(tour, legs),
+    legs,
+    ends: itinerary.ends,
+    unplaced: guests.expected(),
+  }
 }
 
 fn visit_at(mark: Mark, letter: Letter, found: Size?) -> Visit {
@@ -140,6 +150,17 @@ fn is_stay_short(state: World) -> Bool {
 fn may_fall_short(tour: Game, leg: Leg) -> Bool {
   is_unseen = not tour.counts.has(town_of(leg.stop.mark.barn))
   leg.is_short() or (is_unseen and leg.stop.arrives <= calendar.winter)
+}
+
+// Tonight's dinner comes from the next mark if the court gets there today, or else from the wagons.
+fn may_lack_dinner(tour: Game, legs: [Leg]) -> Bool {
+  if tour.outcome() is not none { return false }
+  dinner_time = calendar.day_of(tour.world.now) * calendar.watches_per_day
+  if legs.first() is some(leg) and leg.stop.arrives <= dinner_time {
+    may_fall_short(tour, leg)
+  } else {
+    tour.world.grain.on_wagons < ration
+  }
 }
 
 // Splits a barn's last count into the sacks that the court will find and those that it won't.

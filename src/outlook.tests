@@ -104,7 +104,7 @@ test "the forecast takes a banquet off the wagons" {
 test "a party that will be snubbed takes nothing off the wagons, and sends out no foragers" {
   plan = forecast(bishop_at_town_9(street_with_barns([27, 20, 20])))
   expect plan.legs[0].visit?.welcome == :snub(1) and plan.legs[0].wagons_after == 11
-  expect not plan.may_forage
+  expect not plan.may_forage()
 }
 
 test "a party is forecast only once it has written, and is promised nothing at an unseen barn" {

@@ -85,25 +85,21 @@ fn barn_row(tour: Game, id: TownId, door: Door) {
 pub fn winter_rows(tour: Game, id: TownId) {
   need = tour.world.kingdom.towns[id].winter_need
   shortage = verdict.winter_shortage(tour.world, id)
+  plan = outlook.forecast(tour)
+
+  // A town that wasn't inspected has no forecast to upset, so it warns only on the day.
+  may_forage = if tour.counts.has(id) { plan.may_forage() } else { plan.may_forage_today }
   match outlook.winter_store(tour, id) {
-    some(store) => {
-      may_forage = outlook.forecast(tour).may_forage
-      ui.label(
-        "Winter: needs {need}, keeps {store}",
-        if store < need {
-          palette.bad
-        } else if may_forage {
-          palette.warning
-        } else {
-          palette.good
-        },
-      )
-      if may_forage { ui.label("Foragers may take more", palette.warning) }
-    }
+    some(store) => ui.label(
+      "Winter: needs {need}, keeps {store}",
+      if store < need { palette.bad } else if may_forage { palette.warning } else { palette.good },
+    )
     // What's behind this town's chalked doors isn't known, so nor is what it will keep.
     none if shortage > 0 => ui.label("Winter: needs {need}, has {need - shortage}", palette.bad)
     none => ui.label("Winter: needs {need}", palette.plain)
   }
+
+  if may_forage { ui.label("Foragers may take more", palette.warning) }
 }
 
 fn roads(tour: Game, id: TownId, kind: RoadKind, title: Str, style: Style) {

@@ -39,7 +39,7 @@ pub fn show(tour: Game, room: Size) {
 
 fn headings(tour: Game, plan: Forecast) -> List<Run> {
   var rows = List<Run>()
-  if plan.may_forage {
+  if plan.may_forage() {
     rows.push(Run { text: "Foragers may go out, and upset these figures.", style: palette.warning })
   }
 

@@ -161,6 +161,13 @@ test "a mark that feeds the court in time takes the warning of foragers away" {
   expect player.forager_warnings() == (true, true)
 }
 
+test "a town that wasn't inspected warns of foragers too, on the day" {
+  var player = Player.new(0)
+  expect not player.type_keys(" ".repeat(14)).contains("Foragers")
+  expect player.type_keys(" ").contains("Not inspected yet")
+  expect player.forager_warnings() == (true, true)
+}
+
 test "a door can be chalked unseen" {
   var player = Player.new()
   expect player.type_keys("3").contains("You haven't looked behind this door.")
