@@ -184,6 +184,48 @@ test "bargaining with a reeve" {
   expect screen.contains("pockets 5 crowns") and screen.contains(", sworn")
 }
 
+// Ryeton is warned, and the officer has chalked two of its doors.
+const at_ryeton_on_day_5 = "i1\rwR\ri1\r2\r"
+const at_ryeton_on_day_8 = "i1\rwwR\ri1\r2\r"
+
+test "an oath shows that it will leave the town short, whatever is offered for it" {
+  var player = Player.new()
+  expect player.type_keys(at_ryeton_on_day_5).contains("Winter: needs 32, keeps 33")
+  before = player.app.game
+  for typed in ["b1", "-", "-----"] {
+    expect player.type_keys(typed).contains("Winter: needs 32, keeps 33")
+    expect player.shows("Winter after this: needs 32, keeps 18", palette.bad)
+  }
+
+  left = player.type_keys("\x1b")
+  expect left.contains("Day 5 of 30, evening") and left.contains("30 crowns")
+  expect not left.contains("sworn") and player.app.game == before
+
+  struck = player.type_keys("b1\r")
+  expect struck.contains("25 crowns") and struck.contains("Winter: needs 32, keeps 18")
+}
+
+test "digging up, selling and burying each show the winter that they'll leave" {
+  (key, request, kept) =
+    each(("2", "Dig up 36 sacks", 28), ("3", "Sell you 6 sacks", 46), ("4", "Bury 6 sacks", 52))
+  var player = Player.new()
+  expect player.type_keys(at_ryeton_on_day_8).contains("Winter: needs 32, keeps 52")
+
+  (offer, figures) = (player.type_keys("b{key}"), "needs 32, keeps {kept}")
+  expect offer.contains(request) and offer.contains("Winter after this: {figures}")
+  expect player.shows("Winter after this: {figures}", palette.bad) == (kept == 28)
+  expect player.type_keys("\r").contains("Winter: {figures}")
+}
+
+test "an offer shows the winter even if the purse can't meet the price" {
+  var tour = Game.new(high_street())
+  play(edit tour, [:inspect, :offer(:oath, 30)])
+  var player = Player.playing(tour)
+  offer = player.type_keys("b3")
+  expect offer.contains("Offer 0 crowns")
+    and offer.contains("Winter after this: needs 30, keeps 50")
+}
+
 test "the list of deals prices a burial, and then says that there's nothing to bury" {
   var player = Player.playing(in_warned_town())
   list = player.type_keys("b")
