@@ -1,5 +1,6 @@
 // Compares what the screen foretells with what then happens.
 import random { Rng }
+import extra/tui { Frame }
 import ./fixtures { early_letters, high_street, letter_from, play, wait_until }
 import ./game { Order }
 import ./generate
@@ -241,6 +242,59 @@ test "if foragers would go out today, the plan and every town's winter say that 
       3 => :offer(Deal.all[rng.below(Deal.all.size)], min(tour.crowns, 10))
       else => :wait
     })
+  }
+}
+
+// Returns what follows `title` on a row, and whether it's red.
+fn figures_after(title: Str, frame: Frame) -> (Text, Bool)? {
+  for row in frame.runs() {
+    for run in row {
+      figures = run.text.cut_text(title).1 else continue
+      return (figures.trim(), run.style.color == palette.bad.color)
+    }
+  }
+
+  none
+}
+
+// Opens an offer from the keyboard, lowers it, reads it and leaves.
+fn check_offer(tour: Game, deal: Deal, lowered_by: Int) {
+  var state = App.playing(0, tour), session = ui.Session.new((80, 24))
+  for key in " b{Int(deal) + 1}{"-".repeat(lowered_by)}".chars { state.press(:char(key)) }
+  offer = session.render((edit provider) => with ui.View = edit provider { show(state, 24) })
+  state.press(:escape)
+  expect state.game == tour
+
+  foretold = figures_after("Winter after this: ", offer)
+  expect foretold is not none
+  if tour.asking_price(deal) > tour.crowns { return }
+
+  var struck = copy tour
+  struck.begin(:offer(deal, tour.asking_price(deal)))
+  notes = session.render((edit provider) => with ui.View = edit provider {
+    panels.town_notes(struck, struck.town)
+  })
+
+  expect foretold == figures_after("Winter: ", notes)
+  expect offer.text().contains("Foragers may") == notes.text().contains("Foragers may")
+}
+
+test "every offer shows the winter that the notes will, and looking at it changes nothing" (
+  seed: Int,
+  luck: u32,
+  year: Year,
+) {
+  var rng = random.new(luck)
+  var tour = new_tour(seed, year, edit rng)
+  for _ in 0..16 {
+    wander(edit tour, edit rng)
+    try_to(edit tour, :inspect)
+    for _ in 0..rng.below(3) { try_to(edit tour, :chalk(rng.below(3), rng.between(1, 2))) }
+    for deal in Deal.all {
+      if tour.refusal(:offer(deal, 0)) is none { check_offer(tour, deal, rng.below(6)) }
+    }
+
+    try_to(edit tour, :offer(Deal.all[rng.below(Deal.all.size)], rng.below(11)))
   }
 }
 
