@@ -15,6 +15,7 @@
 9. Burying takes nothing from behind a chalked door, from my mules or from another town.
 10. Burying leaves the town with just as much for winter as it had.
 11. If foragers would go out today while I only wait, the screen says that they may.
+12. What an offer says that the town will keep is what its notes say straight after the deal. Looking at an offer changes nothing.
 
 ## Other rules
 - A kingdom is never rolled again. Rule 6's grain to spare rests on long odds, and nothing makes sure of a winning route, but careful play must win seeds 0 to 39.
@@ -36,6 +37,7 @@
 - If what's behind the door covers both tally and banquet, the banquet is eaten at once, and earns 1 favor and 5 crowns. What's on the wagons, hidden or foraged doesn't count. Otherwise the party is snubbed, and leaves without eating. A mark that's short of its own tally costs and forages as well.
 - The officer starts with 30 crowns. A reeve deals only after an inspection. He asks 5 for an oath, which lasts all tour, 1 for every 5 sacks in his pit, 1 for every 2 that he sells, and 1 for every 10 that he buries. Each price is rounded up, and then doubled while his town is afraid.
 - Each reeve has a secret lowest price, which his temper hints at. After turning down one offer, he takes only his full price.
+- An offer shows the town's winter as it would be if the reeve took it, whatever is offered and even if the purse can't meet his price. It has the notes' colors, so it's red when short, and their warning of foragers. The deal can still be made.
 - The mules carry 10 sacks. A reeve sells from his fullest unchalked barn, and only what his town can spare, counting its pit but not its chalked barns.
 - A reeve buries all that's in his town's unchalked barns, at once. He does it in any town that word has ever reached, even one that's calm again. It costs no favor, and sets off no word.
 - Buried sacks are like any others in the pit. Each goes back to its own barn when the pit is dug up, and a calm town brings them back at its usual pace.

@@ -23,7 +23,7 @@ Four parties of guests invite themselves, each by a letter five days ahead. A pa
 | Enter | Ride one road toward it |
 | `i` | Inspect the barns where you are |
 | `1` `2` `3` | Chalk a door. You see what the mark will lead to before you make it |
-| `b` | Bargain with the reeve: for an oath, to open his pit, for grain, or to bury the barns |
+| `b` | Bargain with the reeve: for an oath, to open his pit, for grain, or to bury the barns. Each offer shows what the town would keep for winter |
 | `u` | Unload your mules into a barn |
 | Space | Wait for one watch, which is a third of a day |
 | `w` | Skip ahead: wait until a letter comes, the court moves in, something costs favor or the tour ends |

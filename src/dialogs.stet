@@ -213,6 +213,8 @@ fn haggling(tour: Game, deal: Deal, offer: Size) {
     ui.label("{request(tour, deal)}? He asks {tour.asking_price(deal)}.", palette.plain)
     ui.label("◀ Offer {words.crowns(offer)} ▶", palette.strong)
     ui.label("If he turns you down, you lose a watch.", palette.faint)
+    ui.label("")
+    panels.winter_rows(tour.with_deal(deal), tour.town, "Winter after this")
   })
 }
 

@@ -336,6 +336,15 @@ pub fn Game.asking_price(self, deal: Deal) -> Size {
   reeve.asking_price(deal, @sacks_in(deal), @world.is_afraid(@town))
 }
 
+// Returns the game as it would be if the reeve took an offer, which the officer has to be free to
+// make. The copy is lent his full price, so neither the purse nor his temper comes into it.
+pub fn Game.with_deal(self, deal: Deal) -> Game {
+  price = @asking_price(deal)
+  var trial = Game { ..self, crowns: @crowns + price }
+  trial.begin(:offer(deal, price)) catch _ { panic("the caller checks that it can be offered") }
+  trial
+}
+
 fn Game.would_accept(self, deal: Deal, crowns: Size) -> Bool {
   host = @world.kingdom.towns[@town].reeve
   host.accepts(crowns, @asking_price(deal), @offended.has(@town))

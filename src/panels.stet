@@ -82,7 +82,7 @@ fn barn_row(tour: Game, id: TownId, door: Door) {
   )
 }
 
-pub fn winter_rows(tour: Game, id: TownId) {
+pub fn winter_rows(tour: Game, id: TownId, title: Str = "Winter") {
   need = tour.world.kingdom.towns[id].winter_need
   shortage = verdict.winter_shortage(tour.world, id)
   plan = outlook.forecast(tour)
@@ -91,12 +91,12 @@ pub fn winter_rows(tour: Game, id: TownId) {
   may_forage = if tour.counts.has(id) { plan.may_forage() } else { plan.may_forage_today }
   match outlook.winter_store(tour, id) {
     some(store) => ui.label(
-      "Winter: needs {need}, keeps {store}",
+      "{title}: needs {need}, keeps {store}",
       if store < need { palette.bad } else if may_forage { palette.warning } else { palette.good },
     )
     // What's behind this town's chalked doors isn't known, so nor is what it will keep.
-    none if shortage > 0 => ui.label("Winter: needs {need}, has {need - shortage}", palette.bad)
-    none => ui.label("Winter: needs {need}", palette.plain)
+    none if shortage > 0 => ui.label("{title}: needs {need}, has {need - shortage}", palette.bad)
+    none => ui.label("{title}: needs {need}", palette.plain)
   }
 
   if may_forage { ui.label("Foragers may take more", palette.warning) }
