@@ -2,6 +2,7 @@
 import sockets { FakeSignals }
 import system { FakeEnv, FakeLog, FakeStdin, FakeStdout }
 import unix { FakeTerminal }
+import extra/tui { Color, Frame, Pane }
 
 with Env = FakeEnv.new(),
   Log = FakeLog.new(),
@@ -34,4 +35,55 @@ test "the terminal is put back after SIGTERM" {
 test "it says so if there's no terminal" {
   Terminal.attached = false
   expect main() == 1 and Log.lines.any(line => line.contains("can't use the terminal"))
+}
+
+// Returns the map as a terminal shows it, once these keys have been typed and acted on.
+fn map_after(seed: Int, keys: Str) -> Frame {
+  run_as_written()
+  Env.arguments = ["--seed", "{seed}"]
+  Stdin.after(1s, keys)
+  Stdin.after(1m, "\x03")
+  expect main() == 130
+
+  var terminal = Pane.new(80, 24, 0)
+  _ = terminal.push(Stdout.out.cut_bytes("\x1b[?1049l").0)  // That ends the full screen.
+
+  // The map is the 50 by 16 cells below the header.
+  var map = Frame.new((50, 16))
+  for row, runs in terminal.frame(0).runs()[1..=16] { map.put_row(0, row, runs) }
+  map
+}
+
+fn grounds(map: Frame) -> Set<Color> {
+  Set.of(map.runs().flat_map(row => row.map(run => run.style.background)))
+}
+
+fn ink_of(map: Frame, name: Str) -> Color {
+  run = map.runs().join([]).first_where(run => run.text.contains(name))
+    else panic("the map doesn't show {name}")
+  run.style.color
+}
+
+test "with 16 colors the map's ground is black, and its names tell the towns apart" {
+  Env.vars["TERM"] = each("xterm", "screen")
+  map = map_after(7, " i1\rww")
+  expect grounds(map).keys() == [:black]
+
+  // They're warned, inspected and neither.
+  expect Set.of(["Ryeton", "Fenley", "Penton"].map(name => ink_of(map, name))).size == 3
+}
+
+test "with more colors, the ground has the land's own dark colors" {
+  (name, value, expected): (Str, Str, List<Color>) = each(
+    ("TERM", "xterm-256color", [:numbered(234), :numbered(235)]),
+    (
+      "COLORTERM",
+      "truecolor",
+      [:rgb(58, 50, 18), :rgb(30, 54, 28), :rgb(14, 38, 28), :rgb(46, 40, 40)],
+    ),
+  )
+
+  Env.vars["TERM"] = "xterm"
+  Env.vars[name] = value
+  expect grounds(map_after(7, " i1\rww")) == Set.of(expected)
 }
