@@ -87,3 +87,17 @@ test "with more colors, the ground has the land's own dark colors" {
   Env.vars[name] = value
   expect grounds(map_after(7, " i1\rww")) == Set.of(expected)
 }
+
+type PlainTerminal = xterm | screen | linux
+
+test "with 16 colors, all that's on any map stands out from a black ground" (
+  seed: u32,
+  terminal: PlainTerminal,
+  watches: u8,
+) {
+  Env.vars["TERM"] = terminal.name
+  map = map_after(seed, " i1\r" + " ".repeat(watches % 18))
+  for run in map.runs().join([]) {
+    expect run.style.background == :black and run.style.color != :black
+  }
+}
