@@ -42,7 +42,7 @@
 - A reeve buries all that's in his town's unchalked barns, at once. He does it in any town that word has ever reached, even one that's calm again. It costs no favor, and sets off no word.
 - Buried sacks are like any others in the pit. Each goes back to its own barn when the pit is dug up, and a calm town brings them back at its usual pace.
 - The map always shows where word and the court are, and which towns are short. What's on a road is drawn a little to one side where it would cover something. A barn's count is as of the officer's last visit, or the last time that the court moved in at that town or took from it.
-- The map needs color, which is all that tells a warned or short town from an inspected one. The briefing says so.
+- The map needs color, which is all that tells a warned or short town from an inspected one. The briefing says so. On a terminal of 16 colors, all of its ground is black.
 - Forecasts stop at winter. They allow for the parties that have written and the warnings that the marks will set off. They take a barn that wasn't inspected to hold just enough for its tally, and foretell neither a banquet nor a snub there.
 - Forecasts leave out foraging, so the map turns a town red only once foragers have been. While the court may have to forage, the screen says so beside a town's winter, a new mark's figures, a banquet and the plan. A town that wasn't inspected says so only on the day that they may go out.
 - With no mark waiting, the screen warns of foragers from the morning that the wagons lack that night's dinner. A new mark that would feed the court in time takes the warning away, in its own figures too.

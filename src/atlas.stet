@@ -1,4 +1,5 @@
 // Draws the land and the roads at any size, and places things on them.
+import colors { ColorSupport }
 import shading
 import vectors { vec2 }
 import extra/tui { Color, Frame, Style, display_width }
@@ -26,9 +27,9 @@ pub type Atlas {
   taken: Set<(Int, Int)> = Set(),
 }
 
-pub fn Atlas.new(realm: Kingdom, size: (Int, Int)) -> Atlas {
+pub fn Atlas.new(realm: Kingdom, size: (Int, Int), color_support: ColorSupport) -> Atlas {
   var atlas = Atlas { frame: Frame.new(size) }
-  atlas.draw_land(realm)
+  atlas.draw_land(realm, color_support)
   atlas.draw_roads(realm)
   atlas
 }
@@ -90,7 +91,7 @@ pub fn along(realm: Kingdom, road: Road, done: Int, total: Int) -> Point {
 }
 
 // Each cell takes the land of the nearest town, with noise to make the borders ragged.
-fn Atlas.draw_land(edit self, realm: Kingdom) {
+fn Atlas.draw_land(edit self, realm: Kingdom, color_support: ColorSupport) {
   for row in 0..@frame.rows {
     for column in 0..@frame.columns {
       x = (F64(column) + 0.5) / F64(@frame.columns)
@@ -102,7 +103,9 @@ fn Atlas.draw_land(edit self, realm: Kingdom) {
       look = scenery(nearest.land)
       roll = shading.noise(vec2(F32(column), F32(row)))
       glyph = if roll < look.density { look.glyphs[(column + row) % 2] } else { " " }
-      @ground[(column, row)] = look.ground
+
+      // Sixteen colors have no dark shades, and would make the ground as bright as what's on it.
+      @ground[(column, row)] = if color_support is :ansi16 { :black } else { look.ground }
       @paint(column, row, glyph, Style { color: look.ink })
     }
   }

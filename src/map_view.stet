@@ -1,4 +1,5 @@
 // The map, with the towns, the marks, the warnings, the court and the officer on it.
+import colors { ColorSupport }
 import extra/tui { Frame, Style }
 import ./atlas { Atlas, along }
 import ./court
@@ -7,8 +8,8 @@ import ./kingdom { TownId, town_count, town_of }
 import ./outlook
 import ./palette
 
-pub fn draw(edit frame: Frame, tour: Game, cursor: TownId) {
-  var map = Atlas.new(tour.world.kingdom, (frame.columns, frame.rows))
+pub fn draw(edit frame: Frame, tour: Game, cursor: TownId, color_support: ColorSupport) {
+  var map = Atlas.new(tour.world.kingdom, (frame.columns, frame.rows), color_support)
   for town in 0..town_count { draw_town(edit map, tour, town, town == cursor) }
 
   // Each of these steps aside for whatever was drawn before it.

@@ -1,4 +1,5 @@
 // The layout of the screen.
+import colors { ColorSupport }
 import extra/term_ui as ui
 import ./app { App }
 import ./calendar
@@ -38,14 +39,14 @@ const keys = [
 const first_steps = "Pick a town with the arrow keys, ride there, and inspect its barns. "
   + "Then chalk a door that it can spare, before the court leaves the palace."
 
-pub fn show(edit state: App) {
+pub fn show(edit state: App, color_support: ColorSupport) {
   ui.with_size((columns, rows) => {
     if columns < least_columns or rows < least_rows {
       ui.text("Please make this window at least {least_columns} by {least_rows}. Ctrl-C quits.")
     } else {
       // Orders can't be taken back, so keys count only while the game can be seen.
       handle_events(edit state)
-      board(state)
+      board(state, color_support)
       dialogs.show(state, rows)
     }
   })
@@ -63,11 +64,11 @@ fn handle_events(edit state: App) {
   if state.game.is_busy() and ui.every("watch", watch_time) { state.animate() }
 }
 
-fn board(state: App) {
+fn board(state: App, color_support: ColorSupport) {
   ui.column(height: :fill, style: palette.plain, () => {
     header(state.seed, state.game)
     ui.row(height: :fill, () => {
-      ui.canvas((edit frame) => map_view.draw(edit frame, state.game, state.cursor))
+      ui.canvas((edit frame) => map_view.draw(edit frame, state.game, state.cursor, color_support))
       ui.column(
         width: :fixed(notes_width),
         padding: (1, 0),

@@ -21,7 +21,7 @@ fn Player.playing(take tour: Game) -> Player {
 }
 
 fn Player.frame(edit self) -> tui.Frame {
-  @session.render((edit provider) => with ui.View = edit provider { show(edit @app) })
+  @session.render((edit provider) => with ui.View = edit provider { show(edit @app, :true_color) })
 }
 
 fn Player.screen(edit self) -> Text { @frame().text() }
