@@ -273,6 +273,40 @@ test "the notes and the plan show a burial at once" {
   expect not plan_rows(player.type_keys("p")).any(row => row.starts_with("Ryeton"))
 }
 
+test "a reeve says so when his spare grain is all in the pit, and still sells none" {
+  var player = Player.new()
+  list = player.type_keys("i1\rwwR\rib4\rb")
+  expect list.contains("hidden     70") and list.contains("needs 32")
+  expect box_text(list).contains("3 His spare grain is all in the pit.")
+
+  before = player.app.game
+  expect player.type_keys("3").lines().last() == " His spare grain is all in the pit."
+  expect player.app.game == before
+}
+
+test "a reeve with empty barns has spare grain only if his pit holds more than the town needs" {
+  (in_pit, has_full_mules, reason) = each(
+    (33, false, "His spare grain is all in the pit."),
+    (32, false, "He has no grain to spare."),
+    (33, true, "Your mules can carry no more."),
+  )
+
+  behind_chalk = each(0, 50)
+  var realm = high_street()
+  realm.towns[2].winter_need = 32
+  for door, sacks in [behind_chalk, 20, in_pit - 20] { realm.harvest[3 * 2 + door] = sacks }
+  var tour = Game.new(realm)
+  if has_full_mules { play(edit tour, [:inspect, :offer(:buy_grain, 5)]) }
+  play(edit tour, [:ride(1), :chalk(0, 2), :ride(2), :inspect, :offer(:oath, 5), :chalk(0, 1)])
+  wait_until(edit tour, 16)
+  play(edit tour, [:offer(:bury, 8)])
+  expect tour.world.grain.stored[6..9] == [behind_chalk, 0, 0]
+  expect tour.world.grain.hidden_in(2) == in_pit
+
+  var player = Player.playing(tour)
+  expect player.type_keys("b").contains("3 {reason}")
+}
+
 test "grain can be bought, and unloaded into another barn" {
   var player = Player.new()
   expect player.type_keys("u").contains("There isn't enough on your mules.")
