@@ -122,8 +122,31 @@ spec fn is_allowed(tour: Game, order: Order) -> Bool {
   }
 }
 
+// Whether what a refusal tells the officer is so.
+spec fn is_true_reason(tour: Game, order: Order, reason: Refusal) -> Bool {
+  (state, here) = (tour.world, tour.town)
+  match reason {
+    :tour_is_over => tour.favor == 0 or state.now >= 30 * 3
+    :busy => tour.activity is not none
+    :no_road => order is :ride(town)
+      and not state.kingdom.roads.any(road => road.from == here and road.to == town)
+    :already_counted => tour.counts.has(here)
+    :already_chalked => order is :chalk(door, _) and state.court.is_chalked(3 * here + door)
+    :not_inspected => not tour.counts.has(here)
+    :already_sworn => state.sworn.has(here)
+    :nothing_hidden => state.grain.hidden[3 * here..3 * here + 3].sum() == 0
+    :mules_are_full => state.grain.on_mules == 10
+    :nothing_to_spare => to_spare(state, here) <= 0
+    :nothing_to_bury => in_fullest_unchalked(state, here) == 0
+    :never_warned => not state.news.has_reached(here, state.now)
+    :not_on_mules => order is :unload(_, sacks) and sacks > state.grain.on_mules
+    :cannot_pay => order is :offer(_, crowns) and crowns > tour.crowns
+  }
+}
+
 pub fn Game.refusal(self, order: Order) -> Refusal? {
   claim (result is none) == is_allowed(self, order)
+  claim if result is some(reason) { is_true_reason(self, order, reason) }
 
   if @outcome() is not none { return :tour_is_over }
   if @activity is not none { return :busy }
