@@ -38,7 +38,7 @@
 - The officer starts with 30 crowns. A reeve deals only after an inspection. He asks 5 for an oath, which lasts all tour, 1 for every 5 sacks in his pit, 1 for every 2 that he sells, and 1 for every 10 that he buries. Each price is rounded up, and then doubled while his town is afraid.
 - Each reeve has a secret lowest price, which his temper hints at. After turning down one offer, he takes only his full price.
 - An offer shows the town's winter as it would be if the reeve took it, whatever is offered and even if the purse can't meet his price. It has the notes' colors, so it's red when short, and their warning of foragers. The deal can still be made.
-- The mules carry 10 sacks. A reeve sells from his fullest unchalked barn, and only what his town can spare, counting its pit but not its chalked barns.
+- The mules carry 10 sacks. A reeve sells from his fullest unchalked barn, and only what his town can spare, counting its pit but not its chalked barns. He sells nothing from the pit. If the unchalked barns are empty and the pit holds more than the town needs, he says that his spare grain is all there, unless the mules are full.
 - A reeve buries all that's in his town's unchalked barns, at once. He does it in any town that word has ever reached, even one that's calm again. It costs no favor, and sets off no word.
 - Buried sacks are like any others in the pit. Each goes back to its own barn when the pit is dug up, and a calm town brings them back at its usual pace.
 - The map always shows where word and the court are, and which towns are short. What's on a road is drawn a little to one side where it would cover something. A barn's count is as of the officer's last visit, or the last time that the court moved in at that town or took from it.

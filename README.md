@@ -64,7 +64,7 @@ These hold for any orders in any kingdom. They're about what happens in the game
 - Favor and crowns rise and fall by just the amounts in NOTES.md, for what really happened in the watch. A sight pays only once.
 - An offer that's taken costs just what you offered, and the deal is carried out. One that's turned down costs no crowns and moves no sacks.
 - An oath lasts all tour. A reeve takes offense just when he turns you down, and stays offended.
-- An order is refused just when a rule forbids it, and then changes nothing.
+- An order is refused just when a rule forbids it, and then changes nothing. The reason chosen is true, so a reeve has "no grain to spare" only if his pit and unchalked barns hold no more than the town needs.
 - No town starts hungry, whatever the seed.
 - The verdict is a win exactly when 30 days have passed, some favor is left and every town has what it needs. It's a dismissal exactly when no favor is left. The score is 10 for each point of favor and 1 for each crown.
 

@@ -38,6 +38,7 @@ pub table Refusal  | message: Str {
   already_sworn    | "He has sworn already."
   nothing_hidden   | "Nothing is hidden here."
   mules_are_full   | "Your mules can carry no more."
+  spare_is_in_pit  | "His spare grain is all in the pit."
   nothing_to_spare | "He has no grain to spare."
   nothing_to_bury  | "There's nothing to bury in unchalked barns."
   never_warned     | "He'll bury nothing until word has come."
@@ -136,6 +137,7 @@ spec fn is_true_reason(tour: Game, order: Order, reason: Refusal) -> Bool {
     :already_sworn => state.sworn.has(here)
     :nothing_hidden => state.grain.hidden[3 * here..3 * here + 3].sum() == 0
     :mules_are_full => state.grain.on_mules == 10
+    :spare_is_in_pit => to_spare(state, here) > 0 and in_fullest_unchalked(state, here) == 0
     :nothing_to_spare => to_spare(state, here) <= 0
     :nothing_to_bury => in_fullest_unchalked(state, here) == 0
     :never_warned => not state.news.has_reached(here, state.now)
@@ -158,7 +160,11 @@ pub fn Game.refusal(self, order: Order) -> Refusal? {
     :offer(:oath, _) if @world.sworn.has(@town) => :already_sworn
     :offer(:open_pit, _) if @world.grain.hidden_in(@town) == 0 => :nothing_hidden
     :offer(:buy_grain, _) if @world.grain.on_mules == mule_room => :mules_are_full
-    :offer(:buy_grain, _) if @lot_for_sale() is none => :nothing_to_spare
+    :offer(:buy_grain, _) if @lot_for_sale() is none => {
+      // If the pit alone covers the winter, only empty barns can have stopped the sale.
+      need = @world.kingdom.towns[@town].winter_need
+      if @world.grain.hidden_in(@town) > need { :spare_is_in_pit } else { :nothing_to_spare }
+    }
     :offer(:bury, _) if @sacks_in(:bury) == 0 => :nothing_to_bury
     :offer(:bury, _) if not @world.news.has_heard(@town, @world.now) => :never_warned
     :unload(_, sacks) if sacks > @world.grain.on_mules => :not_on_mules
