@@ -386,6 +386,12 @@ test "a town's notes say how far off word is, and show its old count while it hi
     and screen.contains("1 tithe barn {counted} ▆")
 }
 
+test "a town's notes show the day of its count beside a pit of over 100 sacks" {
+  var player = Player.new(136, each((80, 24), (120, 40)))
+  screen = player.type_keys("i1\r2\rW\riwwb4\r" + " ".repeat(8) + "I\rW")
+  expect screen.contains("Wenden, ") and screen.contains("105 as of day 10")
+}
+
 test "c shows what has scrolled out of the chronicle" {
   var player = Player.new()
   expect not player.type_keys(" ".repeat(18)).contains("Day 4: With no mark")
