@@ -3,8 +3,11 @@ import extra/tui
 import ./fixtures {
   bishop_at_town_9, high_street, in_warned_town, letter_from, play, street_with_barns, wait_until,
 }
+import ./game { Order }
 import ./generate
 import ./guests
+import ./kingdom { TownId }
+import ./outlook
 
 type Player { app: App, session: ui.Session }
 
@@ -420,6 +423,52 @@ test "no keys break the game, or push anything off the smallest screen" (seed: I
         or (line.contains("Favor") and not 0 <= seed < 100_000)
     }
   }
+}
+
+// Reads a town's notes on the smallest screen. Only a barn's bar may run out of room.
+fn check_notes(tour: Game, id: TownId) {
+  (town, count) = (tour.world.kingdom.towns[id], tour.counts.get(id) else return)
+  var player = Player.playing(tour)
+  rows = player.type_keys(town.name[..1]).lines()[1..=16].map(line => {
+    line.char_list().last_items(max(line.char_count() - 50, 0)).map(char => "{char}").join("")
+  })
+
+  notes = rows.join(" ").words().map(word => "{word}").join(" ")
+  expect not notes.replace("▆…", "").contains("…")
+  for door, sacks in count.stored { expect notes.contains("{words.barn_names[door]} {sacks} ") }
+  age = if count.at < tour.world.now { "as of day {count.at / 3 + 1} " } else { "" }
+  kept = outlook.winter_store(tour, id) else panic("it was inspected")
+  expect notes.contains(
+    "hidden {count.hidden} {age}Winter: needs {town.winter_need}, keeps {kept} "
+  )
+}
+
+// These harvests are up to nine times a real one, so barns, pits and winters run to three digits.
+test "no figure in a town's notes is cut off, however rich the town" (seed: Int, luck: u32) {
+  set_time_limit(120s)
+  var rng = random.new(luck), realm = generate.kingdom_from(seed)
+  wealth = rng.between(1, 9)
+  for edit sacks in realm.harvest { sacks *= wealth }
+  for edit town in realm.towns { town.winter_need *= wealth }
+  var tour = Game.new(realm)
+  for _ in 0..rng.below(25) {
+    roads = realm.roads.filter(road => road.from == tour.town)
+    var next = copy tour
+    orders: List<Order> = [
+      :inspect,
+      :chalk(rng.below(3), rng.between(1, 4)),
+      :offer(:bury, tour.asking_price(:bury)),
+      :ride(roads[rng.below(roads.size)].to),
+    ]
+
+    for order in orders {
+      if next.refusal(order) is none { play(edit next, [order]) }
+    }
+
+    if next.outcome() is none { tour = next }
+  }
+
+  for id in 0..realm.towns.size { check_notes(tour, id) }
 }
 
 test "no key changes anything that a small window hides" (
