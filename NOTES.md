@@ -16,6 +16,7 @@
 10. Burying leaves the town with just as much for winter as it had.
 11. If foragers would go out today while I only wait, the screen says that they may.
 12. What an offer says that the town will keep is what its notes say straight after the deal. Looking at an offer changes nothing.
+13. No figure in a town's notes is ever cut off.
 
 ## Other rules
 - A kingdom is never rolled again. Rule 6's grain to spare rests on long odds, and nothing makes sure of a winning route, but careful play must win seeds 0 to 39.

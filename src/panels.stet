@@ -25,7 +25,9 @@ pub fn town_notes(tour: Game, id: TownId) {
   for door in 0..barns_per_town { barn_row(tour, id, door) }
   if tour.counts.get(id) is some(count) {
     age = if count.at == tour.world.now { "" } else { "as of day {calendar.day_of(count.at)}" }
-    ui.label("  {"hidden".pad_end(10)} {"{count.hidden}".pad_start(2)} {age}", palette.faint)
+
+    // This row has no column to spare, so a long figure grows to the left.
+    ui.label("  hidden{"{count.hidden}".pad_start(7)} {age}", palette.faint)
   } else {
     ui.label("  Not inspected yet", palette.faint)
   }
