@@ -1,7 +1,7 @@
 # Notes
 
 ## Open questions about the spec
-1. Should a reeve bury the barns of a town that word has never reached? The ticket for burying doesn't rule it out, but rule 2 does, and the ticket doesn't name that rule. So he refuses there, and the list of deals says why. To allow it, rule 2 would have to leave out a burial that I pay for.
+None.
 
 ## Rules that must always hold
 1. Every sack is stored, hidden, carried or eaten. None appears and none vanishes.
@@ -40,7 +40,7 @@
 - Each reeve has a secret lowest price, which his temper hints at. After turning down one offer, he takes only his full price.
 - An offer shows the town's winter as it would be if the reeve took it, whatever is offered and even if the purse can't meet his price. It has the notes' colors, so it's red when short, and their warning of foragers. The deal can still be made.
 - The mules carry 10 sacks. A reeve sells from his fullest unchalked barn, and only what his town can spare, counting its pit but not its chalked barns. He sells nothing from the pit. If the unchalked barns are empty and the pit holds more than the town needs, he says that his spare grain is all there, unless the mules are full.
-- A reeve buries all that's in his town's unchalked barns, at once. He does it in any town that word has ever reached, even one that's calm again. It costs no favor, and sets off no word.
+- A reeve buries all that's in his town's unchalked barns, at once. He does it in any town that word has ever reached, even one that's calm again, and in no other. It costs no favor, and sets off no word.
 - Buried sacks are like any others in the pit. Each goes back to its own barn when the pit is dug up, and a calm town brings them back at its usual pace.
 - The map always shows where word and the court are, and which towns are short. What's on a road is drawn a little to one side where it would cover something. A barn's count is as of the officer's last visit, or the last time that the court moved in at that town or took from it.
 - The map needs color, which is all that tells a warned or short town from an inspected one. The briefing says so. On a terminal of 16 colors, all of its ground is black.

@@ -26,7 +26,7 @@ Four parties of guests invite themselves, each by a letter five days ahead. A pa
 | `b` | Bargain with the reeve: for an oath, to open his pit, for grain, or to bury the barns. Each offer shows what the town would keep for winter |
 | `u` | Unload your mules into a barn |
 | Space | Wait for one watch, which is a third of a day |
-| `w` | Skip ahead: wait until a letter comes, the court moves in, something costs favor or the tour ends |
+| `w` | Skip ahead: wait until a letter comes, the court moves in, something costs favor or the tour ends. A key pressed meanwhile, even Esc, doesn't stop the wait: it skips to the end of it |
 | `p` | Your plan: every waiting mark, the guests, and who has grain to sell. Up, Down, `j`, `k`, Page Up and Page Down scroll it |
 | `c`, `?`, `q` | The latest of the chronicle, help, quit |
 
