@@ -368,6 +368,8 @@ pub fn Game.asking_price(self, deal: Deal) -> Size {
 // Returns the game as it would be if the reeve took an offer, which the officer has to be free to
 // make. The copy is lent his full price, so neither the purse nor his temper comes into it.
 pub fn Game.with_deal(self, deal: Deal) -> Game {
+  claim is_done(deal, @town, @world, result.world)
+
   price = @asking_price(deal)
   var trial = Game { ..self, crowns: @crowns + price }
   trial.begin(:offer(deal, price)) catch _ { panic("the caller checks that it can be offered") }
