@@ -80,6 +80,7 @@ These hold for any orders in any kingdom. They're about what happens in the game
 - That inspecting, waiting and a refused offer each use up a watch, that a deal that's struck doesn't, and that `w` is the same as pressing Space until there's news.
 - That the game is given its seed's letters, and that no screen gives one away early. The code that draws and forecasts can't read a letter until it has come.
 - The chronicle and your counts, which are checked against the barns through whole tours of random orders.
-- The forecasts and the plan, which are compared with what then happens if no more letters come. They leave out what foragers will take, and the screen says when that may matter.
-- The screen and the keys, including that they show the proved numbers and give the orders that you meant.
+- The forecasts and the plan, which are compared with what then happens if no more letters come. They leave out what foragers will take, and the screen says when that may matter. Random tours check that it does so on every day that foragers go out.
+- That an offer shows the winter that the town's notes give once the deal is struck, and that looking at it changes nothing.
+- The screen and the keys, including that they show the proved numbers and give the orders that you meant, that no figure in a town's notes is cut off, and that the map's ground is black on a terminal of 16 colors.
 - The rest of a fair start. Generated kingdoms are checked for roads to every town and enough to spare for the whole tour and its banquets, and a simple scripted officer wins seeds 0 to 39 by some route. Nothing guarantees that every seed can be won.
