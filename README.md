@@ -1,36 +1,49 @@
 # Ahead of the Queen
 
-Ride ahead of a ravenous royal procession, choosing its stops while villagers hide their food from the news of your coming. It's a full-screen terminal game, and needs a window of at least 80 by 24. The map needs color: without it, warned, short and inspected towns look alike.
+Ahead of the Queen is a full-screen terminal game for one player. You're the officer who finds lodging for a ravenous royal court, and you ride ahead of it, choosing its stops while villagers hide their food from the news of your coming.
+
+The court tours for 30 days and eats 10 sacks a night. You win if the Queen still favors you when winter comes, and all 18 towns have enough to live on. A win scores 10 for each point of favor and 1 for each crown.
+
+## Starting the game
+Build it with Stet, and run it in a window of at least 80 by 24. The map needs color, which is all that tells a warned or short town from an inspected one.
 
     stet build
     tmp/main             # a random kingdom
-    tmp/main --seed 7    # the same kingdom every time
+    tmp/main --seed 7    # the same kingdom and letters every time
+
+A tour isn't saved, so quitting ends it.
 
 ## How to play
-The court tours for 30 days and eats 10 sacks a night. You win if the Queen still favors you when winter comes, and all 18 towns have enough to live on.
-
-Ride to a town, inspect its three barns, and chalk a door that it can spare, with a tally of nights. The court follows your marks in order, and takes all that's behind each door. If that falls short of the tally, or the wagons run out on the road, foragers strip the nearest barns.
-
-Word of each emptied barn runs along the market roads, and the towns that hear it start hiding grain. So lead the court down a lane, where gossip doesn't go, or pay a reeve to guard your marks before the word arrives. Hidden grain still feeds its town in winter.
-
-Foragers never find a pit. Once word has reached a town, you can pay its reeve to bury all that's in its unchalked barns, with `b` and then `4`. Chalk first, since he buries every door that has no mark. A town that's calm again slowly brings the sacks back.
-
-Four parties of guests invite themselves, each by a letter five days ahead. A party joins the first mark that the court moves into once it's due. If that door holds its banquet on top of the tally, you gain favor and crowns, and if not, the snub costs favor. So be ready to race grain to a door that you've already chalked. A banquet also eats what the wagons would have carried on.
+Ride to a town, inspect its three barns, and chalk a door that it can spare, with a tally of one to four nights. Chalk can't be rubbed out. The court follows your marks in order, and takes all that's behind each door. A day has three watches, and they pass only while you ride, inspect, wait or have an offer turned down.
 
 | Key | What it does |
 |-|-|
-| Arrows, `hjkl`, or a town's capital letter | Look at a town |
-| Enter | Ride one road toward it |
-| `i` | Inspect the barns where you are |
-| `1` `2` `3` | Chalk a door. You see what the mark will lead to before you make it |
-| `b` | Bargain with the reeve: for an oath, to open his pit, for grain, or to bury the barns. Each offer shows what the town would keep for winter |
-| `u` | Unload your mules into a barn |
-| Space | Wait for one watch, which is a third of a day |
-| `w` | Skip ahead: wait until a letter comes, the court moves in, something costs favor or the tour ends. A key pressed meanwhile, even Esc, doesn't stop the wait: it skips to the end of it |
-| `p` | Your plan: every waiting mark, the guests, and who has grain to sell. Up, Down, `j`, `k`, Page Up and Page Down scroll it |
-| `c`, `?`, `q` | The latest of the chronicle, help, quit |
+| Arrows, `hjkl`, or a town's capital letter | Pick a town, whose notes then appear beside the map. |
+| Enter | Go one road toward the town that you picked. |
+| `i` | Look in the barns where you are. This inspects the town. |
+| `1` `2` `3` | Mark a door with chalk. A box shows what the mark will lead to. The arrows, or `+` and `-`, change its nights, Enter makes it and Esc leaves it. |
+| `b` | Deal with the reeve of a town that you've inspected. |
+| `u` | Unload your mules into a barn. |
+| Space | Wait for one watch. |
+| `w` | Skip ahead until a letter comes, the court moves in at a mark, something costs favor or the tour ends. A key pressed meanwhile, even Esc, doesn't stop the wait, but jumps to its end. |
+| `p` | Show your plan, which has every waiting mark, the guests, and who has grain to sell. Up, Down, `j`, `k`, Page Up and Page Down scroll it. |
+| `c` | Show the latest of the chronicle. |
+| `?` | Show the help, which is the opening briefing. |
+| `q` | Quit the game. |
 
-NOTES.md has the exact numbers.
+**Foragers** go out if a barn falls short of its tally, whatever is on the wagons, or if the wagons lack a dinner. They strip the nearest barns, chalked or not, but they never find a pit. The court opens no other door unless it forages.
+
+**Word** of each emptied barn runs along the market roads, and the towns that hear it start hiding grain in a pit. So lead the court down a lane, where gossip doesn't go, or pay a reeve to guard your marks before the word arrives. Hidden grain still feeds its town in winter.
+
+**Reeves** can be paid to swear that your marks will stay full, to dig up the pit, to sell you grain or to bury the barns. You may offer less than a reeve asks. He'll bury in any town that word has ever reached, even one that's calm again. Chalk first, since he at once buries all that's behind every door that has no mark. A calm town slowly brings the sacks back.
+
+**Guests** invite themselves in four parties, by letters that come in days 9 to 11, 13 to 15, 17 to 19 and 21 to 23. A letter reaches you wherever you are, and its party is due five days later. The party joins the first mark that the court moves into once it's due. If that door holds its banquet on top of the tally, you gain favor and crowns, and if not, the snub costs favor. So be ready to race grain to a door that you've already chalked. A banquet also eats what the wagons would have carried on. A party that hasn't joined by winter never comes, and costs nothing.
+
+**The screen foretells** what your marks will lead to, and what each inspected town will keep for winter. An offer to a reeve shows that winter too, as it would be if he agreed, whatever you offer and even if you can't meet his price. It has the same colors and warning as the town's notes, so it's red when the town would be short, but you can still make the deal.
+
+**The warning of foragers** matters because those figures leave out what foragers will take, so the map turns a town red for that only once they've been. While the court may have to forage, the screen says so beside a town's winter, a new mark's figures, a banquet and the plan. A town that you haven't inspected says so only on the day that they may go out. With no mark waiting, the warning starts on the morning that the wagons lack that night's dinner. A new mark that would feed the court in time takes it away, in the mark's own box too.
+
+NOTES.md has the rest of the rules and their numbers.
 
 ## What's proved
 These hold for any orders in any kingdom. They're about what happens in the game: what the screen shows of it is only tested.
@@ -54,7 +67,7 @@ These hold for any orders in any kingdom. They're about what happens in the game
 - The court eats 10 sacks a night if it has them, and more only at a farewell feast. Nothing else is eaten but a banquet.
 
 **Guests**
-- Every seed has four letters, one in each span of days in NOTES.md, each for a banquet of 6 to 10 sacks. Each comes as its day ends, and no party is expected without one.
+- Every seed has four letters, one in each span of days given above, each for a banquet of 6 to 10 sacks. Each comes as its day ends, and no party is expected without one.
 - A party joins just when the court moves in on or after its due day, and no older party is waiting. A mark takes one party, and no party comes twice.
 - The banquet is eaten, at once, just when the barn itself covers both it and the tally. Otherwise the party eats nothing. So guests eat only what was behind the door beyond its tally.
 - When the court moves in, foragers go out only for the tally, and never for a banquet. Guests change no mark or stay.
@@ -69,18 +82,39 @@ These hold for any orders in any kingdom. They're about what happens in the game
 - The verdict is a win exactly when 30 days have passed, some favor is left and every town has what it needs. It's a dismissal exactly when no favor is left. The score is 10 for each point of favor and 1 for each crown.
 
 ## What's checked as the game runs
-- That a route exists, and that the first road of the court's route starts where the court is. Routes come from a library that doesn't claim either, so the proof about the court's roads rests on this check.
-- Indexes and arithmetic that aren't proved safe. A claim says nothing about a call that stops at one of these checks.
+If one of these checks fails, the call stops, and no claim says anything about it.
+
+- The game checks that a route exists, and that the court's route starts where the court is. Routes come from a library that claims neither, so the proof about the court's roads rests on this check.
+- Any index or arithmetic that isn't proved safe is checked when it's used.
 
 ## What's only tested
-- That the court takes the quickest way, and so does get to each mark.
-- That word does set out from each emptied town, and reaches every town in range by the shortest way first.
-- What a reeve asks, and which offers he takes. The formulas are proved: the price for a number of sacks, that the full price is always enough, and that an offended reeve takes no less. That a deal gives them the right sacks, fear and offense is only tested, and so is his lowest price.
-- That inspecting a town is what opens its reeve's deals to you.
-- That inspecting, waiting and a refused offer each use up a watch, that a deal that's struck doesn't, and that `w` is the same as pressing Space until there's news.
-- That the game is given its seed's letters, and that no screen gives one away early. The code that draws and forecasts can't read a letter until it has come.
-- The chronicle and your counts, which are checked against the barns through whole tours of random orders.
-- The forecasts and the plan, which are compared with what then happens if no more letters come. They leave out what foragers will take, and the screen says when that may matter. Random tours check that it does so on every day that foragers go out.
-- That an offer shows the winter that the town's notes give once the deal is struck, and that looking at it changes nothing.
-- The screen and the keys, including that they show the proved numbers and give the orders that you meant, that no figure in a town's notes is cut off, and that the map's ground is black on a terminal of 16 colors.
-- The rest of a fair start. Generated kingdoms are checked for roads to every town and enough to spare for the whole tour and its banquets, and a simple scripted officer wins seeds 0 to 39 by some route. Nothing guarantees that every seed can be won.
+Tests try each of these on examples or on random tours, but nothing proves them.
+
+**The kingdom**
+- Roads lead to every town.
+- There's enough grain to spare for the whole tour, with its banquets.
+- A simple scripted officer wins each of seeds 0 to 39 by some route. Nothing guarantees that every seed can be won.
+
+**The tour**
+- The court takes the quickest way, and so does get to each mark.
+- Word does set out from each emptied town, and reaches every town in range by the shortest way first.
+- The game is given its seed's letters.
+- The chronicle and your counts agree with the barns, through whole tours of random orders.
+- Inspecting, waiting and a refused offer each use up a watch, and a deal that's struck doesn't.
+
+**Reeves**
+- Inspecting a town is what opens its reeve's deals to you.
+- A deal is priced by the right sacks and the town's fear. The formula for the price is itself proved.
+- A reeve takes any offer down to his lowest price, until he's offended. The formula is proved to take the full price always, and no less after offense, but that it's told of the offense is only tested.
+
+**The screen and the keys**
+- The screen shows the proved numbers.
+- The keys give the orders that you meant.
+- Pressing `w` is the same as pressing Space until there's news.
+- No screen gives a letter away early. The code that draws and forecasts can't read one until it has come.
+- The forecasts and the plan come true if no more letters come, unless the screen warns of foragers.
+- The screen warns of foragers on every day that they go out.
+- An offer shows the winter that the town's notes give once the deal is struck.
+- Looking at an offer changes nothing.
+- No figure in a town's notes is cut off.
+- The map's ground is black on a terminal of 16 colors.
