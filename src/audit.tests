@@ -1,5 +1,5 @@
-// Plays reckless tours, and checks the rules in NOTES.md after every watch. The checks are written
-// from the spec, and work from the barns and the roads alone.
+// Plays reckless tours, and checks the rules in README.md and NOTES.md after every watch. The
+// checks are written from the spec, and work from the barns and the roads alone.
 import random { Rng }
 import ./court { Mark }
 import ./game { Count, Entry, Game, Order }

@@ -1,5 +1,5 @@
 // What one watch does to the world, as the claims state it. None of this runs. The numbers are
-// written out from NOTES.md, so that a slip in one of the code's constants breaks a proof.
+// written out from README.md and NOTES.md, so that a slip in a constant breaks a proof.
 import ./court { Mark }
 import ./grain { Grain }
 import ./guests { Guests, Letter }
