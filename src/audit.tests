@@ -2,6 +2,7 @@
 // checks are written from the spec, and work from the barns and the roads alone.
 import random { Rng }
 import ./court { Mark }
+import ./fixtures { Year, kingdom_in, random_ride }
 import ./game { Count, Entry, Game, Order }
 import ./generate
 import ./guests { Letter }
@@ -10,9 +11,8 @@ import ./reeve { Deal }
 import ./world { World }
 
 fn any_order(tour: Game, edit rng: Rng) -> Order {
-  roads = tour.world.kingdom.roads.filter(road => road.from == tour.town)
   match rng.below(7) {
-    0 | 1 => :ride(roads[rng.below(roads.size)].to)
+    0 | 1 => random_ride(tour, edit rng)
     2 => :inspect
     3 | 4 => :chalk(rng.below(3), rng.between(1, 2))
     5 => :offer(Deal.all[rng.below(Deal.all.size)], rng.below(8))
@@ -184,19 +184,9 @@ fn audit_guests(tour: Game, letters: [Letter]) {
       .filter(entry => entry.at <= tour.world.now)
 }
 
-// In a lean year, foragers need several barns at a time, and the court can go hungry. In a fat
-// one, a reckless officer lasts long enough to meet the guests.
-table Year | harvest_percent: Int {
-  ordinary | 100
-  lean     | 20
-  fat      | 200
-}
-
 test "the rules hold whatever the officer does" (seed: Int, luck: u32, year: Year) {
-  var realm = generate.kingdom_from(seed)
-  for edit barn in realm.harvest { barn = barn * year.harvest_percent / 100 }
   letters = generate.letters_from(seed)
-  var tour = Game.new(realm, letters), rng = random.new(luck)
+  var tour = Game.new(kingdom_in(year, seed), letters), rng = random.new(luck)
   var first_word = Map<Int, Int>(), chalked = List<Int>()
   sacks = all_sacks(tour.world)
   while tour.outcome() is none {

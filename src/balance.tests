@@ -3,7 +3,7 @@
 import random { Rng }
 import ./calendar
 import ./court { most_nights }
-import ./fixtures { play }
+import ./fixtures { play, try_to }
 import ./game { Game, Order }
 import ./generate
 import ./kingdom { BarnId, TownId, barns_of, barns_per_town, door_of, town_count, town_of }
@@ -56,10 +56,6 @@ fn ride_to(edit tour: Game, town: TownId) {
   for road in tour.world.kingdom.route(tour.town, town, road => road.leagues) {
     try_to(edit tour, :ride(road.to))
   }
-}
-
-fn try_to(edit tour: Game, order: Order) {
-  if tour.refusal(order) is none { play(edit tour, [order]) }
 }
 
 fn load_mules(edit tour: Game) {

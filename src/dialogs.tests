@@ -1,9 +1,9 @@
 // Compares what the screen foretells with what then happens.
 import random { Rng }
 import extra/tui { Frame }
-import ./fixtures { early_letters, high_street, letter_from, play, wait_until }
-import ./game { Order }
-import ./generate
+import ./fixtures {
+  Year, early_letters, high_street, kingdom_in, letter_from, play, random_ride, try_to, wait_until,
+}
 import ./world { Event, World }
 
 fn chalking_text(tour: Game, door: Door, nights: Nights) -> Text {
@@ -56,28 +56,12 @@ fn play_out(tour: Game) -> Sequel {
   Sequel { end: state, first_foray, visits }
 }
 
-// In a fat year, the marks can last until winter with no foraging.
-table Year | harvest_percent: Int {
-  lean     | 20
-  ordinary | 100
-  fat      | 500
-}
-
 fn new_tour(seed: Int, year: Year, edit rng: Rng) -> Game {
-  var realm = generate.kingdom_from(seed)
-  for edit barn in realm.harvest { barn = barn * year.harvest_percent / 100 }
-  Game.new(realm, early_letters(edit rng))
-}
-
-fn try_to(edit tour: Game, order: Order) {
-  if tour.refusal(order) is none { play(edit tour, [order]) }
+  Game.new(kingdom_in(year, seed), early_letters(edit rng))
 }
 
 fn wander(edit tour: Game, edit rng: Rng) {
-  for _ in 0..rng.below(4) {
-    roads = tour.world.kingdom.roads.filter(road => road.from == tour.town)
-    try_to(edit tour, :ride(roads[rng.below(roads.size)].to))
-  }
+  for _ in 0..rng.below(4) { try_to(edit tour, random_ride(tour, edit rng)) }
 }
 
 test "a new mark's warnings are of just what happens before winter" (
@@ -234,9 +218,8 @@ test "if foragers would go out today, the plan and every town's winter say that 
       expect not (plan_text(tour) + winter_text(tour, tour.town)).contains("Foragers")
     }
 
-    roads = tour.world.kingdom.roads.filter(road => road.from == tour.town)
     try_to(edit tour, match rng.below(10) {
-      0 => :ride(roads[rng.below(roads.size)].to)
+      0 => random_ride(tour, edit rng)
       1 => :inspect
       2 => :chalk(rng.below(3), rng.between(1, 3))
       3 => :offer(Deal.all[rng.below(Deal.all.size)], min(tour.crowns, 10))

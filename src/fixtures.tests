@@ -1,5 +1,7 @@
+// The kingdoms, tours and orders that several files of tests share.
 import random { Rng }
 import ./game { Game, Order }
+import ./generate
 import ./guests { Day, Letter }
 import ./kingdom { Kingdom, Point, Road, RoadKind, Town, TownId, barn_count, town_count }
 import ./reeve { Reeve }
@@ -33,8 +35,34 @@ pub fn play(edit tour: Game, orders: [Order]) {
   }
 }
 
+// Carries an order out, unless it would be refused.
+pub fn try_to(edit tour: Game, order: Order) {
+  if tour.refusal(order) is none { play(edit tour, [order]) }
+}
+
 pub fn wait_until(edit tour: Game, time: Int) {
   while tour.world.now < time { play(edit tour, [:wait]) }
+}
+
+pub fn random_ride(tour: Game, edit rng: Rng) -> Order {
+  roads = tour.world.kingdom.roads.filter(road => road.from == tour.town)
+  :ride(roads[rng.below(roads.size)].to)
+}
+
+// In a lean year, foragers need several barns at a time, and the court can go hungry. In a fat
+// one, a reckless officer lasts long enough to meet the guests. In a bumper one, the marks can last
+// until winter with no foraging.
+pub table Year | harvest_percent: Int {
+  ordinary     | 100
+  lean         | 20
+  fat          | 200
+  bumper       | 500
+}
+
+pub fn kingdom_in(year: Year, seed: Int) -> Kingdom {
+  var realm = generate.kingdom_from(seed)
+  for edit barn in realm.harvest { barn = barn * year.harvest_percent / 100 }
+  realm
 }
 
 pub fn letter_from(party: Str, day: Day) -> Letter { Letter { day, party, banquet: 8 } }

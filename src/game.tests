@@ -42,7 +42,7 @@ test "a door can be chalked again once the court has been" {
 test "a count goes stale until the officer comes back, or the court takes something" {
   var game = Game.new(high_street())
   play(edit game, [:ride(1), :inspect, :chalk(0, 2), :ride(2), :inspect, :ride(3)])
-  while game.world.now < 18 { play(edit game, [:wait]) }
+  wait_until(edit game, 18)
   expect game.counts.get(1) == Count { at: 12, stored: [0, 20, 20], hidden: 0 }
   expect game.counts.get(2)?.hidden == 0 and game.world.grain.hidden_in(2) == 12
   play(edit game, [:ride(2)])
@@ -87,7 +87,7 @@ test "a warned reeve opens his pit, at double the price" {
   var game = Game.new(high_street())
   play(edit game, [:ride(1), :chalk(0, 2), :ride(2), :inspect])
   expect game.begin(:offer(:open_pit, 1)) fails :nothing_hidden
-  while game.world.now < 18 { play(edit game, [:wait]) }
+  wait_until(edit game, 18)
   expect game.asking_price(:oath) == 10 and game.asking_price(:open_pit) == 6
 
   play(edit game, [:offer(:open_pit, 4)])
@@ -121,7 +121,7 @@ test "grain in the pit counts once toward what a town can spare" {
   realm.towns[2].winter_need = 57
   var game = Game.new(realm)
   play(edit game, [:ride(1), :chalk(0, 2), :ride(2), :inspect])
-  while game.world.now < 18 { play(edit game, [:wait]) }
+  wait_until(edit game, 18)
   expect game.world.grain.hidden_in(2) == 12 and game.sacks_in(:buy_grain) == 3
 
   play(edit game, [:offer(:buy_grain, 4)])
@@ -259,7 +259,7 @@ test "a hungry night costs two favor, on top of one for having no mark" {
   var realm = high_street()
   for edit sacks in realm.harvest { sacks = 0 }
   var game = Game.new(realm)
-  while game.world.now < 17 { play(edit game, [:wait]) }
+  wait_until(edit game, 17)
   expect game.favor == 4 and game.world.grain.on_wagons == 0
   play(edit game, [:wait])
   expect game.favor == 1 and game.chronicle.last()?.event == :went_hungry

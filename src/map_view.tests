@@ -1,5 +1,5 @@
 import random
-import ./fixtures { high_street, play }
+import ./fixtures { high_street, play, random_ride, wait_until }
 import ./game { Order }
 import ./generate
 import ./kingdom { Point }
@@ -29,7 +29,7 @@ fn after_raid(now: Int) -> Game {
   realm.towns[2].winter_need = 41
   var tour = Game.new(realm)
   play(edit tour, [:ride(1), :ride(2), :chalk(0, 2)])
-  while tour.world.now < now { play(edit tour, [:wait]) }
+  wait_until(edit tour, now)
   tour
 }
 
@@ -51,7 +51,7 @@ test "the map shows which towns are short and which are warned, though none was 
 test "word that passes a town leaves its name readable" {
   var tour = Game.new(generate.kingdom_from(7))
   play(edit tour, [:chalk(0, 1)])
-  while tour.world.now < 14 { play(edit tour, [:wait]) }
+  wait_until(edit tour, 14)
   map = map_of(tour, smallest).text()
   expect tour.world.kingdom.towns.all(town => map.contains(town.name))
 }
@@ -135,9 +135,8 @@ test "nothing on the map hides anything else" (seed: Int, luck: u32) {
   }
 
   while tour.outcome() is none {
-    roads = tour.world.kingdom.roads.filter(road => road.from == tour.town)
     order: Order = match rng.below(4) {
-      0 => :ride(roads[rng.below(roads.size)].to)
+      0 => random_ride(tour, edit rng)
       1 => :chalk(rng.below(3), 1)
       else => :wait
     }

@@ -1,6 +1,7 @@
 import random
 import ./fixtures {
-  early_letters, bishop_at_town_9, high_street, letter_from, play, street_with_barns, wait_until,
+  bishop_at_town_9, early_letters, high_street, letter_from, play, random_ride, street_with_barns,
+  try_to, wait_until,
 }
 import ./game { Order }
 import ./generate
@@ -36,7 +37,7 @@ test "the court arrives when the forecast said" {
   var tour = Game.new(high_street())
   play(edit tour, [:ride(9), :chalk(0, 1), :ride(8), :chalk(0, 1), :chalk(1, 2)])
   expected = forecast(tour)
-  while tour.world.now < expected.ends { play(edit tour, [:wait]) }
+  wait_until(edit tour, expected.ends)
   arrivals = tour.chronicle.filter(entry => entry.event is :moved_in(_, _, _))
   expect arrivals.map(entry => entry.at) == expected.legs.map(leg => leg.stop.arrives)
 }
@@ -46,7 +47,7 @@ test "the forecast sees that word of one mark will spoil the next" {
   play(edit tour, [:ride(1), :chalk(0, 2), :ride(2), :inspect, :chalk(0, 1)])
   leg = last_leg(tour)
   expect (leg.found, leg.spirited_away) == (18, 2) and winter_store(tour, 2) == 42
-  while tour.world.now < leg.stop.arrives { play(edit tour, [:wait]) }
+  wait_until(edit tour, leg.stop.arrives)
   expect tour.chronicle.any(entry => entry.event == :moved_in(leg.stop.mark, 18, 0))
 }
 
@@ -180,12 +181,8 @@ test "the forecast for inspected barns comes true, until foragers go out" (seed:
   for _ in 0..12 {
     var orders: List<Order> = [:inspect, :chalk(rng.below(3), rng.between(1, 2))]
     if rng.below(4) == 0 { orders.push(:offer(:oath, 10)) }
-    roads = tour.world.kingdom.roads.filter(road => road.from == tour.town)
-    orders.push(:ride(roads[rng.below(roads.size)].to))
-    for order in orders {
-      if tour.refusal(order) is none { play(edit tour, [order]) }
-    }
-
+    orders.push(random_ride(tour, edit rng))
+    for order in orders { try_to(edit tour, order) }
     check_forecast(tour)
   }
 }

@@ -1,7 +1,8 @@
 import random
 import extra/tui
 import ./fixtures {
-  bishop_at_town_9, high_street, in_warned_town, letter_from, play, street_with_barns, wait_until,
+  bishop_at_town_9, high_street, in_warned_town, letter_from, play, random_ride, street_with_barns,
+  try_to, wait_until,
 }
 import ./game { Order }
 import ./generate
@@ -452,19 +453,15 @@ test "no figure in a town's notes is cut off, however rich the town" (seed: Int,
   for edit town in realm.towns { town.winter_need *= wealth }
   var tour = Game.new(realm)
   for _ in 0..rng.below(25) {
-    roads = realm.roads.filter(road => road.from == tour.town)
     var next = copy tour
     orders: List<Order> = [
       :inspect,
       :chalk(rng.below(3), rng.between(1, 4)),
       :offer(:bury, tour.asking_price(:bury)),
-      :ride(roads[rng.below(roads.size)].to),
+      random_ride(tour, edit rng),
     ]
 
-    for order in orders {
-      if next.refusal(order) is none { play(edit next, [order]) }
-    }
-
+    for order in orders { try_to(edit next, order) }
     if next.outcome() is none { tour = next }
   }
 
