@@ -20,7 +20,7 @@ const notes_width = 30
 const news_rows = 4
 
 // How long each watch is shown for while the officer is busy.
-const watch_time = 250ms
+pub const watch_time = 250ms
 
 // The arrow keys are left to the briefing, since there's no room for them here.
 const keys = [

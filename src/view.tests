@@ -9,45 +9,7 @@ import ./generate
 import ./guests
 import ./kingdom { TownId }
 import ./outlook
-
-type Player { app: App, session: ui.Session }
-
-fn Player.new(seed: Int = 7, size: (Int, Int) = (80, 24)) -> Player {
-  var player = Player { app: App.new(seed), session: ui.Session.new(size) }
-  _ = player.type_keys(" ")  // This closes the briefing.
-  player
-}
-
-fn Player.playing(take tour: Game) -> Player {
-  var player = Player { app: App.playing(7, tour), session: ui.Session.new((80, 24)) }
-  _ = player.type_keys(" ")
-  player
-}
-
-fn Player.frame(edit self) -> tui.Frame {
-  @session.render((edit provider) => with ui.View = edit provider { show(edit @app, :true_color) })
-}
-
-fn Player.screen(edit self) -> Text { @frame().text() }
-
-// Whether the screen has these words in this style's color.
-fn Player.shows(edit self, text: Str, style: tui.Style) -> Bool {
-  @frame()
-    .runs()
-    .any(row => row.any(run => run.text.contains(text) and run.style.color == style.color))
-}
-
-// Returns the screen once these keys have been typed, and whatever they started has ended.
-fn Player.type_keys(edit self, keys: Str) -> Text {
-  @session.send_keys(keys)
-  _ = @screen()
-  while @app.game.is_busy() {
-    @session.advance(watch_time)
-    _ = @screen()
-  }
-
-  @screen()
-}
+import ./player { Player, box_lines, box_text }
 
 test "the map shows every town, the court and the officer" {
   var player = Player.new()
@@ -140,11 +102,6 @@ test "with no mark, foragers are announced from the morning that the wagons lack
   expect player.type_keys(" ").contains("needs 37, keeps 25")
 }
 
-// What's in the open box, without the notes beside it.
-fn box_text(screen: Str) -> Text {
-  screen.lines().filter_map(line => line.strip_prefix("│")?.cut_text("│").0).join("\n")
-}
-
 test "a mark that feeds the court in time takes the warning of foragers away" {
   var player = Player.new(0)
   screen = player.type_keys("i" + " ".repeat(16) + "2")
@@ -233,7 +190,7 @@ test "an offer shows the winter even if the purse can't meet the price" {
 test "the list of deals prices a burial, and then says that there's nothing to bury" {
   var player = Player.playing(in_warned_town())
   list = player.type_keys("b")
-  expect plan_rows(list).any(row => row.starts_with("4 Bury 25 sacks 6 crowns"))
+  expect box_lines(list).has("4 Bury 25 sacks 6 crowns")
   expect list.contains("1-4 ask")
   expect player.type_keys("4").contains("Bury 25 sacks? He asks 6.")
   expect player.type_keys("\r").contains("Odo pockets 6 crowns")
@@ -261,8 +218,8 @@ test "the notes and the plan show a burial at once" {
     expect before.contains(part)
   }
 
-  expect plan_rows(player.type_keys("p")).any(row => row.starts_with("Ryeton here"))
-  expect plan_rows(player.type_keys("pb")).any(row => row.starts_with("4 Bury 34 sacks 8 crowns"))
+  expect box_lines(player.type_keys("p")).any(row => row.starts_with("Ryeton here"))
+  expect box_lines(player.type_keys("pb")).has("4 Bury 34 sacks 8 crowns")
 
   after = player.type_keys("4\r")
   for part in ["tithe barn  0", "mill        0", "inn         0", "hidden     70"] {
@@ -274,7 +231,7 @@ test "the notes and the plan show a burial at once" {
   }
 
   expect after.contains("22 crowns")
-  expect not plan_rows(player.type_keys("p")).any(row => row.starts_with("Ryeton"))
+  expect not box_lines(player.type_keys("p")).any(row => row.starts_with("Ryeton"))
 }
 
 test "a reeve says so when his spare grain is all in the pit, and still sells none" {
@@ -587,17 +544,10 @@ test "w stops for a letter, and Space then waits for only one watch" {
   expect player.type_keys(" ").contains("Day 3 of 30, afternoon")
 }
 
-// The rows of the plan or another box, with single spaces between their columns.
-fn plan_rows(screen: Str) -> List<Text> {
-  screen.lines().filter(line => line.starts_with("│")).map(line => {
-    line.replace("│", "").words().map(word => "{word}").join(" ")
-  })
-}
-
 test "the plan shows what a party's mark has and needs, and takes no time" {
   var player = Player.playing(bishop_at_town_9(street_with_barns([27, 20, 20])))
   before = player.app
-  expect plan_rows(player.type_keys("p")).first_items(2) == [
+  expect box_lines(player.type_keys("p")).first_items(2) == [
     "Town Door Day Nights Party Expect Need Wagons",
     "1 Town9 tithe barn 7 2 Bishop 8 27 28 leave with 11",
   ]
@@ -608,7 +558,7 @@ test "the plan says what the wagons will lack after a banquet" {
   var tour = bishop_at_town_9(street_with_barns([28, 20, 20]))
   play(edit tour, [:ride(0), :chalk(1, 1)])
   var player = Player.playing(tour)
-  expect plan_rows(player.type_keys("p")).first_items(5) == [
+  expect box_lines(player.type_keys("p")).first_items(5) == [
     "Foragers may go out, and upset these figures.",
     "A barn with a ? isn't inspected, and is taken to hold just its tally.",
     "Town Door Day Nights Party Expect Need Wagons",
@@ -620,7 +570,7 @@ test "the plan says what the wagons will lack after a banquet" {
 test "the plan lists the parties that have no mark" {
   var player =
     Player.playing(Game.new(high_street(), [letter_from("Bishop", 1), letter_from("Earl", 2)]))
-  expect plan_rows(player.type_keys("wwp")).first_items(5) == [
+  expect box_lines(player.type_keys("wwp")).first_items(5) == [
     "No marks ahead.",
     "",
     "Parties with no mark",
@@ -632,7 +582,7 @@ test "the plan lists the parties that have no mark" {
 test "the plan ends with the towns that could sell grain" {
   var player = Player.new()
   expect player.type_keys("p").contains("None that you know of.")
-  expect plan_rows(player.type_keys("piE\rip")).first_items(5) == [
+  expect box_lines(player.type_keys("piE\rip")).first_items(5) == [
     "No marks ahead.",
     "",
     "Grain on offer to empty mules, by your last counts",
@@ -658,7 +608,7 @@ fn with_marks(count: Int, nights: Int) -> Game {
 
 test "the plan's figures stop at winter" {
   var player = Player.playing(with_marks(8, 4))
-  rows = plan_rows(player.type_keys("p"))
+  rows = box_lines(player.type_keys("p"))
   expect rows[6].ends_with("leave with 20") and rows[7].ends_with("40 stay until winter")
   expect rows[8] == "8 Thaxmere mill 32 4 - - come after winter"
 }
@@ -674,7 +624,7 @@ test "every one of a long list of marks can be read on the smallest screen" {
 
   var seen = Set<Int>()
   for _ in 0..5 {
-    for row in plan_rows(player.screen()) {
+    for row in box_lines(player.screen()) {
       expect not row.contains("…")
       if row.cut(' ').0.to_int() is some(place) { _ = seen.add(place) }
     }
@@ -690,5 +640,5 @@ test "every one of a long list of marks can be read on the smallest screen" {
 test "a tall window shows the whole plan at once" {
   var player = Player.playing(with_marks(21, 4))
   player.session.resize((80, 50))
-  expect plan_rows(player.type_keys("p")).count(row => row.cut(' ').0.to_int() is not none) == 20
+  expect box_lines(player.type_keys("p")).count(row => row.cut(' ').0.to_int() is not none) == 20
 }

@@ -1,0 +1,58 @@
+// Types keys into the game and reads its screen, with no terminal.
+import extra/term_ui as ui
+import extra/tui
+import ./app { App }
+import ./game { Game }
+import ./view
+
+pub type Player { pub app: App, pub session: ui.Session }
+
+pub fn Player.new(seed: Int = 7, size: (Int, Int) = (80, 24)) -> Player {
+  var player = Player { app: App.new(seed), session: ui.Session.new(size) }
+  _ = player.type_keys(" ")  // This closes the briefing.
+  player
+}
+
+pub fn Player.playing(take tour: Game) -> Player {
+  var player = Player { app: App.playing(7, tour), session: ui.Session.new((80, 24)) }
+  _ = player.type_keys(" ")
+  player
+}
+
+fn Player.frame(edit self) -> tui.Frame {
+  @session.render((edit provider) => with ui.View = edit provider {
+    view.show(edit @app, :true_color)
+  })
+}
+
+pub fn Player.screen(edit self) -> Text { @frame().text() }
+
+// Whether the screen has these words in this style's color.
+pub fn Player.shows(edit self, text: Str, style: tui.Style) -> Bool {
+  @frame()
+    .runs()
+    .any(row => row.any(run => run.text.contains(text) and run.style.color == style.color))
+}
+
+// Returns the screen once these keys have been typed, and whatever they started has ended.
+pub fn Player.type_keys(edit self, keys: Str) -> Text {
+  @session.send_keys(keys)
+  _ = @screen()
+  while @app.game.is_busy() {
+    @session.advance(view.watch_time)
+    _ = @screen()
+  }
+
+  @screen()
+}
+
+// The lines of the open box, with single spaces between their words, and without the notes beside
+// it.
+pub fn box_lines(screen: Str) -> List<Text> {
+  screen.lines()
+    .filter_map(line => line.strip_prefix("│")?.cut_text("│").0)
+    .map(line => line.words().map(word => "{word}").join(" "))
+}
+
+// The same as one line, for a sentence that may wrap.
+pub fn box_text(screen: Str) -> Text { box_lines(screen).join(" ") }
