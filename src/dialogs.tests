@@ -4,20 +4,8 @@ import extra/tui { Frame }
 import ./fixtures {
   Year, early_letters, high_street, kingdom_in, letter_from, play, random_ride, try_to, wait_until,
 }
+import ./player { app_after, chalking_text, render, winter_text }
 import ./world { Event, World }
-
-fn chalking_text(tour: Game, door: Door, nights: Nights) -> Text {
-  var session = ui.Session.new((80, 24))
-  session
-    .render((edit provider) => with ui.View = edit provider { chalking(tour, door, nights) })
-    .text()
-}
-
-// This is wide enough for a whole tour's marks.
-fn court_text(tour: Game) -> Text {
-  var session = ui.Session.new((1000, 2))
-  session.render((edit provider) => with ui.View = edit provider { panels.court_rows(tour) }).text()
-}
 
 // Foragers are sent out for a mark either on the road to it, or once the court is there.
 type Stage = road | stay
@@ -87,7 +75,7 @@ test "a new mark's warnings are of just what happens before winter" (
 
     runs_out = foray == Foray { mark, stage: :road }
     expect dialog.contains("The wagons will run out") == runs_out
-    expect court_text(tour).trim_end().ends_with("(short)") == (foray is not none)
+    expect render(:court_rows(tour)).text().trim_end().ends_with("(short)") == (foray is not none)
     if not runs_out {
       expect dialog.contains("will forage") == (foray is not none)
       expect dialog.contains("enough for the banquet") == (visit is some(:banqueted(_)))
@@ -117,13 +105,6 @@ test "chalking warns of bare wagons on the way to a mark that winter will overta
   expect tour.chronicle.any(entry => entry.event is :wagons_ran_out)
   expect text.contains("Winter will come before the court does.")
   expect text.contains("The wagons will run out on the way!")
-}
-
-fn winter_text(tour: Game, town: Int) -> Text {
-  var session = ui.Session.new((28, 2))
-  session
-    .render((edit provider) => with ui.View = edit provider { panels.winter_rows(tour, town) })
-    .text()
 }
 
 fn has_unseen_mark(tour: Game) -> Bool {
@@ -195,12 +176,7 @@ fn forages_today(tour: Game) -> Bool {
   false
 }
 
-fn plan_text(tour: Game) -> Text {
-  var session = ui.Session.new((80, 24))
-  session
-    .render((edit provider) => with ui.View = edit provider { plan_view.show(tour, 20) })
-    .text()
-}
+fn plan_text(tour: Game) -> Text { render(:box(app_after(tour, "p"))).text() }
 
 // This officer often lets the marks run out, and often chalks a door unseen.
 test "if foragers would go out today, the plan and every town's winter say that they may" (
@@ -242,9 +218,8 @@ fn figures_after(title: Str, frame: Frame) -> (Text, Bool)? {
 
 // Opens an offer from the keyboard, lowers it, reads it and leaves.
 fn check_offer(tour: Game, deal: Deal, lowered_by: Int) {
-  var state = App.playing(0, tour), session = ui.Session.new((80, 24))
-  for key in " b{Int(deal) + 1}{"-".repeat(lowered_by)}".chars { state.press(:char(key)) }
-  offer = session.render((edit provider) => with ui.View = edit provider { show(state, 24) })
+  var state = app_after(tour, "b{Int(deal) + 1}{"-".repeat(lowered_by)}")
+  offer = render(:box(state))
   state.press(:escape)
   expect state.game == tour
 
@@ -254,10 +229,7 @@ fn check_offer(tour: Game, deal: Deal, lowered_by: Int) {
 
   var struck = copy tour
   struck.begin(:offer(deal, tour.asking_price(deal)))
-  notes = session.render((edit provider) => with ui.View = edit provider {
-    panels.town_notes(struck, struck.town)
-  })
-
+  notes = render(:notes(struck, struck.town))
   expect foretold == figures_after("Winter: ", notes)
   expect offer.text().contains("Foragers may") == notes.text().contains("Foragers may")
 }

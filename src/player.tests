@@ -2,7 +2,11 @@
 import extra/term_ui as ui
 import extra/tui
 import ./app { App }
+import ./court { Nights }
+import ./dialogs
 import ./game { Game }
+import ./kingdom { Door, TownId }
+import ./panels
 import ./view
 
 pub type Player { pub app: App, pub session: ui.Session }
@@ -46,8 +50,7 @@ pub fn Player.type_keys(edit self, keys: Str) -> Text {
   @screen()
 }
 
-// The lines of the open box, with single spaces between their words, and without the notes beside
-// it.
+// The open box's lines, with single spaces between their words, and without the notes beside it.
 pub fn box_lines(screen: Str) -> List<Text> {
   screen.lines()
     .filter_map(line => line.strip_prefix("│")?.cut_text("│").0)
@@ -56,3 +59,37 @@ pub fn box_lines(screen: Str) -> List<Text> {
 
 // The same as one line, for a sentence that may wrap.
 pub fn box_text(screen: Str) -> Text { box_lines(screen).join(" ") }
+
+// One part of the screen. Drawing it alone is much quicker than a Player's whole screen.
+pub type Part = box(App) | court_rows(Game) | notes(Game, TownId) | winter_rows(Game, TownId)
+
+pub fn render(part: Part) -> tui.Frame {
+  var session = ui.Session.new(match part {
+    :box(_) | :notes(_, _) => (80, 24)
+    :court_rows(_) => (1000, 2)  // This is wide enough for a whole tour's marks.
+    :winter_rows(_, _) => (28, 2)
+  })
+
+  session.render((edit provider) => with ui.View = edit provider {
+    match part {
+      :box(state) => dialogs.show(state, 24)
+      :court_rows(tour) => panels.court_rows(tour)
+      :notes(tour, town) => panels.town_notes(tour, town)
+      :winter_rows(tour, town) => panels.winter_rows(tour, town)
+    }
+  })
+}
+
+// Closes the briefing and presses these keys, without drawing anything.
+pub fn app_after(tour: Game, keys: Str) -> App {
+  var state = App.playing(0, tour)
+  for key in " {keys}".chars { state.press(:char(key)) }
+  state
+}
+
+// The box that chalks a door. Its tally is taken down to one night, and then up to `nights`.
+pub fn chalking_text(tour: Game, door: Door, nights: Nights) -> Text {
+  render(:box(app_after(tour, "{door + 1}---{"+".repeat(nights - 1)}"))).text()
+}
+
+pub fn winter_text(tour: Game, town: TownId) -> Text { render(:winter_rows(tour, town)).text() }
