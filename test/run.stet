@@ -1,6 +1,6 @@
 // Types into the built program, PROGRAM, on a terminal of its own, and checks what it draws.
 //
-// It plays one short tour to its end. src/view.tests checks the screens on the way.
+// It plays one short tour to its end. The tests in src check the screens on the way.
 import exec
 import net
 import settings
