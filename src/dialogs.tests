@@ -18,6 +18,48 @@ test "chalking shows what a mark will lead to, and only Enter makes it" {
   expect player.type_keys("1").contains("That door has your mark on it already.")
 }
 
+test "the box stays with its door when the one that's asked for has a mark" {
+  var player = Player.new()
+  screen = player.type_keys("i1\r21")
+  expect screen.contains("Chalk Fenley's mill")
+  expect screen.lines().last() == " That door has your mark on it already."
+}
+
+test "chalking allows for the nights on the road, and for word that gets there first" {
+  var player = Player.new()
+  dialog = box_text(player.type_keys("i1\rwR\ri1"))
+  for part in [
+    "◀ 3 nights ▶",
+    "Due on day 7, after 1 night on the road.",
+    "Word will be here first: 3 sacks will go into the pit, leaving 31.",
+    "It leaves with 11 sacks for the next road.",
+    "Winter: needs 32, keeps 39",
+  ] {
+    expect dialog.contains(part)
+  }
+}
+
+test "chalking says when the court will leave with less than a dinner" {
+  var player = Player.new(0)
+  expect box_text(player.type_keys("i" + " ".repeat(16) + "2"))
+    .contains("It leaves with 6 sacks: too few for a night on the road.")
+}
+
+test "a mark for the tour's last night can still fall short" {
+  var player = Player.lodged_through_day_29()
+  dialog = box_text(player.type_keys("2"))
+  expect dialog.contains("Due on day 30.")
+  expect dialog.contains("It's 5 sacks short, so the court will forage!")
+  expect player.type_keys("\r").contains("Lodged until winter")
+}
+
+test "with an oath, that mark lasts until winter" {
+  var player = Player.lodged_through_day_29()
+  dialog = box_text(player.type_keys("b1\r2"))
+  expect dialog.contains("Due on day 30.") and dialog.contains("It stays until winter.")
+  expect not dialog.contains("pit") and not dialog.lower_ascii().contains("forage")
+}
+
 test "a door can be chalked unseen" {
   var player = Player.new()
   expect player.type_keys("3").contains("You haven't looked behind this door.")
@@ -87,6 +129,20 @@ test "bargaining with a reeve" {
 
   screen = player.type_keys("b1\r")
   expect screen.contains("pockets 5 crowns") and screen.contains(", sworn")
+}
+
+test "an offended reeve says that he won't haggle, and asks no more than before" {
+  var player = Player.new()
+  lines = box_lines(player.type_keys("ib1-----\rb"))
+  expect lines.has("He's offended, and won't haggle any more.")
+  expect lines.has("1 Swear to keep chalked barns full 5 crowns")
+}
+
+test "a frightened reeve says that he asks double" {
+  var player = Player.new()
+  lines = box_lines(player.type_keys("i1\rwwR\rib"))
+  expect lines.has("He has heard the news, so he asks double.")
+  expect lines.has("1 Swear to keep chalked barns full 10 crowns")
 }
 
 test "the list of deals prices a burial, and then says that there's nothing to bury" {
@@ -195,6 +251,11 @@ test "grain can be bought, and unloaded into another barn" {
   expect player.type_keys("ib3\r").contains("Mules 10/10")
   screen = player.type_keys("u---3")
   expect screen.contains("Mules 3/10") and screen.contains("3 inn        17")
+}
+
+test "c says so when the chronicle is empty" {
+  var player = Player.new()
+  expect box_lines(player.type_keys("c")).has("Nothing has happened yet.")
 }
 
 test "c shows what has scrolled out of the chronicle" {

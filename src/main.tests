@@ -1,6 +1,7 @@
 // These tests run the real main on a fake terminal. Time is simulated, so waiting takes no time.
 import sockets { FakeSignals }
 import system { FakeEnv, FakeLog, FakeStdin, FakeStdout }
+import tasks
 import unix { FakeTerminal }
 import extra/tui { Color, Frame, Pane }
 
@@ -35,6 +36,19 @@ test "the terminal is put back after SIGTERM" {
 test "it says so if there's no terminal" {
   Terminal.attached = false
   expect main() == 1 and Log.lines.any(line => line.contains("can't use the terminal"))
+}
+
+test "a seed that isn't a number is refused" {
+  Env.arguments = ["--seed", "x"]
+  expect main() == 2 and Stdout.out.is_empty()
+  expect Log.lines == ["ahead-of-the-queen: --seed has to be an integer (see --help)"]
+}
+
+test "--help prints the usage, and is a success" {
+  Env.arguments = ["--help"]
+  tasks.each_index(1, _ => { _ = main() })  // It quits, which only a task may do in a test.
+  expect Stdout.out.starts_with("usage: ahead-of-the-queen [options]")
+  expect tasks.Exit.quit.calls.map(call => call.args.code) == [0]
 }
 
 // Returns the map as a terminal shows it, once these keys have been typed and acted on.

@@ -1,5 +1,5 @@
 import ./fixtures { high_street, letter_from, play }
-import ./player { Player }
+import ./player { Player, box_text }
 
 test "the briefing and every key fit on the smallest screen" {
   var player = Player.new()
@@ -27,6 +27,19 @@ test "the last page accounts for every sack, and offers another tour" {
   (key, seed) = each(("r", 7), ("n", 8))
   fresh = player.type_keys(key)
   expect fresh.contains("Day 1 of 30, morning") and fresh.contains("Seed {seed}")
+}
+
+test "a hungry winter names the towns that are short, and gives no score" {
+  var player = Player.lodged_through_day_29()
+  screen = player.type_keys("2\r" + "w".repeat(14))
+  expect screen.starts_with(" Winter ") and screen.contains("A hungry winter")
+
+  page = box_text(screen)
+  expect page.contains(
+    "Sacks short for winter: Kelby 51, Yarham 18, Dunwick 22, Thaxwick 36, Upley 2."
+  )
+  expect page.contains("Of 1163 sacks, 321 are stored, 509 hidden, 10 carried and 323 eaten.")
+  expect not page.contains("score")
 }
 
 test "the last page counts a party that never came as neither a banquet nor a snub" {

@@ -8,6 +8,15 @@ import ./player { Player, box_lines, winter_text }
 
 // A town's notes
 
+// The notes beside the map on the smallest screen, as one line with single spaces.
+fn notes_text(screen: Str) -> Text {
+  rows = screen.lines()[1..=16].map(line => {
+    line.char_list().last_items(max(line.char_count() - 50, 0)).map(char => "{char}").join("")
+  })
+
+  rows.join(" ").words().map(word => "{word}").join(" ")
+}
+
 test "a town's barns are unknown until they're inspected" {
   var player = Player.new()
   expect player.screen().contains("1 tithe barn  ?")
@@ -21,6 +30,20 @@ test "a town that's short and was never inspected shows what it has now" {
   var tour = Game.new(realm)
   play(edit tour, [:chalk(0, 1)])
   expect winter_text(tour, 0).trim_end() == "Winter: needs 61, has 60"
+}
+
+test "a town's notes give its roads, and its sight until the Queen has seen it" {
+  var player = Player.new()
+  notes = notes_text(player.type_keys("I"))
+  expect notes.starts_with("Ickton, ")
+  expect notes.contains("A ride of 3 watches Calm, with no word coming ★ Has a hedge maze")
+  expect notes.ends_with("Market: Fenley, Elmby, Yarmere Lane: Oakby, Barstow")
+  expect player.type_keys("\ri1\r      ").contains("On the road to Ickton, 20 sacks on the wagons")
+
+  screen = player.type_keys("w")
+  expect screen.contains("Day 5: The Queen adores a hedge maze, and tips you 5 crowns. +2♥")
+  expect screen.contains("35 crowns  Favor ♥♥♥♥♥♥♥♥··")
+  expect notes_text(screen).starts_with("Ickton, ") and not notes_text(screen).contains("maze")
 }
 
 test "a town's notes say how far off word is, and show its old count while it hides grain" {
@@ -75,11 +98,7 @@ test "a town's notes show the day of its count beside a pit of over 100 sacks" {
 fn check_notes(tour: Game, id: TownId) {
   (town, count) = (tour.world.kingdom.towns[id], tour.counts.get(id) else return)
   var player = Player.playing(tour)
-  rows = player.type_keys(town.name[..1]).lines()[1..=16].map(line => {
-    line.char_list().last_items(max(line.char_count() - 50, 0)).map(char => "{char}").join("")
-  })
-
-  notes = rows.join(" ").words().map(word => "{word}").join(" ")
+  notes = notes_text(player.type_keys(town.name[..1]))
   expect not notes.replace("▆…", "").contains("…")
   for door, sacks in count.stored { expect notes.contains("{words.barn_names[door]} {sacks} ") }
   age = if count.at < tour.world.now { "as of day {count.at / 3 + 1} " } else { "" }
@@ -154,6 +173,21 @@ test "the chronicle tells what a court with no marks gets up to" {
   expect player.screen().contains("Lodged through day 3")
   screen = player.type_keys(" ".repeat(18))
   expect screen.contains("Nowhere to go!") and screen.contains("Day 6: Foragers strip")
+}
+
+test "the chronicle tells of a farewell feast" {
+  var player = Player.new()
+  expect box_lines(player.type_keys("i1-\rwwc"))
+    .has("Day 4: The wagons can't take it all, so a farewell feast eats 22 sacks.")
+}
+
+test "the chronicle tells of a short mark, and then of each barn that foragers strip" {
+  var player = Player.new()
+  expect box_lines(player.type_keys("i1++\rwc")).first_items(3) == [
+    "Day 4: Fenley's tithe barn is 18 sacks short of your tally. -1♥",
+    "Day 4: Foragers strip Fenley's mill of 16 sacks.",
+    "Day 4: Foragers strip Fenley's inn of 10 sacks.",
+  ]
 }
 
 test "the chronicle tells of a snub" {

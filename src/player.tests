@@ -17,6 +17,14 @@ pub fn Player.new(seed: Int = 7, size: (Int, Int) = (80, 24)) -> Player {
   player
 }
 
+// Seed 18, with every night but the last provided for. The officer is in Upley.
+pub fn Player.lodged_through_day_29() -> Player {
+  var player = Player.new(18)
+  screen = player.type_keys("i1\r2\rK\ri1\r2\r3\rY\ri1\r2\rG\ri1\rT\ri1\r2\rU\ri1\r")
+  expect screen.contains("Lodged through day 29")
+  player
+}
+
 pub fn Player.playing(take tour: Game) -> Player {
   var player = Player { app: App.playing(7, tour), session: ui.Session.new((80, 24)) }
   _ = player.type_keys(" ")
