@@ -13,6 +13,23 @@ Build it with Stet, and run it in a window of at least 80 by 24. The map needs c
 
 A tour isn't saved, so quitting ends it.
 
+## Your first moves
+Run `tmp/main --seed 7`, and press these keys in order.
+
+| Press | What happens | The screen then says |
+|-|-|-|
+| Space | The briefing closes. You and the court are in Fenley. | "Day 1 of 30, morning" and "Lodged through day 3" |
+| `i` | You look in Fenley's barns. | "1 tithe barn 22" and "Winter: needs 25, keeps 48" |
+| `1` | A box shows what a mark on the tithe barn would lead to. The town can just spare it. | "◀ 2 nights ▶", "Due on day 4." and "Winter: needs 25, keeps 26" |
+| Enter | You chalk the door. | "1 Fenley day 4" and "Lodged through day 5" |
+| `I` (a capital) | You pick Ickton. | "A ride of 3 watches" and "★ Has a hedge maze" |
+| Enter | You ride there. | "Day 2 of 30, afternoon" and "You are here" |
+| `i`, then `1` | You look in its barns, and try a mark on the first. | "Due on day 7, after 1 night on the road." and "Word will be here first" |
+| Enter | You chalk that door too. | "2 Ickton day 7" and "Lodged through day 8" |
+| `w` | You wait until the court moves in at your first mark. | "Day 4: The court descends on Fenley's tithe barn, and takes 22 sacks." |
+
+From here, keep riding ahead and chalking doors until the screen says "Lodged until winter".
+
 ## How to play
 Ride to a town, inspect its three barns, and chalk a door that it can spare, with a tally of one to four nights. Chalk can't be rubbed out. The court follows your marks in order, and takes all that's behind each door. A day has three watches, and they pass only while you ride, inspect, wait or have an offer turned down.
 

@@ -107,6 +107,26 @@ test "w stops for a letter, and Space then waits for only one watch" {
 
 // Whole tours
 
+test "the first moves in README.md run as shown" {
+  var player = Player.new(7)
+  moves: List<(Str, List<Str>)> = [
+    ("", ["Day 1 of 30, morning", "Lodged through day 3"]),
+    ("i", ["1 tithe barn 22", "Winter: needs 25, keeps 48"]),
+    ("1", ["◀ 2 nights ▶", "Due on day 4.", "Winter: needs 25, keeps 26"]),
+    ("\r", ["1 Fenley day 4", "Lodged through day 5"]),
+    ("I", ["A ride of 3 watches", "★ Has a hedge maze"]),
+    ("\r", ["Day 2 of 30, afternoon", "You are here"]),
+    ("i1", ["Due on day 7, after 1 night on the road.", "Word will be here first"]),
+    ("\r", ["2 Ickton day 7", "Lodged through day 8"]),
+    ("w", ["Day 4: The court descends on Fenley's tithe barn, and takes 22 sacks."]),
+  ]
+
+  for (typed, parts) in moves {
+    screen = player.type_keys(typed)
+    for part in parts { expect screen.contains(part) }
+  }
+}
+
 test "the screen is the same whichever letter is to come, until one does" {
   var tour = Game.new(generate.kingdom_from(7), [letter_from("Bishop", 9)])
   var early = Player.playing(tour)
