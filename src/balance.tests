@@ -74,7 +74,7 @@ fn chalk_carefully(edit tour: Game) {
   }
 
   for _ in 0..barns_per_town {
-    if outlook.forecast(tour).ends >= calendar.winter { return }
+    if outlook.forecast(tour).lasts_until_winter() { return }
     play(edit tour, [safe_mark(tour) else break])
     leg = outlook.last_leg(tour)
     sacks = min(tour.world.grain.on_mules, wagon_room - leg.wagons_after)
@@ -103,7 +103,7 @@ fn errand(tour: Game) -> (BarnId, Size)? {
   for place, leg in legs {
     visit = leg.visit else continue
     lacking = max(visit.needed - leg.found, 0) + (legs.get(place + 1)?.road_shortfall else 0)
-    is_in_time = tour.world.now + tour.ride_time(town_of(leg.stop.mark.barn)) < leg.stop.arrives
+    is_in_time = tour.world.now + tour.ride_time(leg.stop.town()) < leg.stop.arrives
     if 0 < lacking <= tour.world.grain.on_mules and is_in_time {
       return (leg.stop.mark.barn, lacking)
     }
@@ -124,7 +124,7 @@ fn play_tour(seed: Int, officer: Officer, attempt: Int = 0) -> Game {
   var rng = random.new(attempt)
   var tour = Game.new(generate.kingdom_from(seed), generate.letters_from(seed))
   var tried = Set<TownId>()
-  while tour.outcome() is none and outlook.forecast(tour).ends < calendar.winter {
+  while tour.outcome() is none and not outlook.forecast(tour).lasts_until_winter() {
     town = next_town(tour, tried, edit rng) else break
     _ = tried.add(town)
     ride_to(edit tour, town)

@@ -1,5 +1,5 @@
 // Where the court is, and the marks that it follows. What it eats is in purveyance.stet.
-import ./calendar { Time }
+import ./calendar { Time, watches_per_day }
 import ./kingdom { BarnId, Kingdom, Road, TownId, town_of }
 
 // However full the barn, the Queen won't stay longer than this.
@@ -168,6 +168,14 @@ pub fn Court.spend_night(edit self) -> Night {
 // Nights after the tour's end aren't counted.
 pub data Stop { mark: Mark, arrives: Time, road_nights: Size }
 
+pub fn Stop.town(self) -> TownId { town_of(@mark.barn) }
+pub fn Stop.is_before_winter(self) -> Bool { calendar.happens_before_winter(@arrives) }
+
+// A stay ends with its last dinner. Its first is on the day that the court arrives.
+pub fn Stop.ends(self) -> Time {
+  @arrives.round_up(watches_per_day) + (@mark.nights - 1) * watches_per_day
+}
+
 pub data Itinerary { stops: List<Stop>, ends: Time }
 
 // Works out when the court will reach each mark that's left, and when its last stay will end.
@@ -180,7 +188,9 @@ pub fn Court.itinerary(self, realm: Kingdom, now: Time) -> Itinerary {
     }
 
     if not calendar.is_dinner_time(time) { continue }
-    if court.spend_night() is :on_the_road and time <= calendar.winter { road_nights += 1 }
+    if court.spend_night() is :on_the_road and calendar.happens_before_winter(time) {
+      road_nights += 1
+    }
   }
 
   Itinerary { stops, ends: time }

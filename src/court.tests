@@ -42,6 +42,14 @@ test "every mark is reached in the end, in order" (seed: Int, marks: List<Mark>)
   expect court.itinerary(realm, 0).stops.map(stop => stop.mark) == marks
 }
 
+test "the last stay ends when the itinerary does" (seed: Int, marks: List<Mark>, now: u8) {
+  realm = generate.kingdom_from(seed)
+  var court = Court.new(realm.capital)
+  for mark in marks { court.add_mark(mark) }
+  itinerary = court.itinerary(realm, now)
+  expect itinerary.ends == (itinerary.stops.last()?.ends() else now)
+}
+
 // The fewest watches in which the court can get from one town to each other, by NOTES.md's times.
 fn quickest_times(realm: Kingdom, from: TownId) -> Map<TownId, Int> {
   var times = Map<TownId, Int>()

@@ -1,7 +1,6 @@
 // The boxes that open over the map.
 import extra/term_ui as ui
 import ./app { App }
-import ./calendar
 import ./court { Nights }
 import ./game { Game }
 import ./kingdom { Door, barn_at }
@@ -79,7 +78,7 @@ fn chalking(tour: Game, door: Door, nights: Nights) {
     }
 
     arrival(leg)
-    if leg.stop.arrives <= calendar.winter {
+    if leg.stop.is_before_winter() {
       stay(trial, leg)
       panels.winter_rows(trial, tour.town)
     }
@@ -95,10 +94,10 @@ fn arrival(leg: outlook.Leg) {
     ""
   }
 
-  if leg.stop.arrives > calendar.winter {
-    ui.text("Winter will come before the court does.", palette.warning)
-  } else {
+  if leg.stop.is_before_winter() {
     ui.text("Due on day {words.day_ending(leg.stop.arrives)}{road}.", palette.plain)
+  } else {
+    ui.text("Winter will come before the court does.", palette.warning)
   }
 
   if leg.road_shortfall > 0 { ui.text("The wagons will run out on the way!", palette.bad) }
@@ -119,7 +118,7 @@ fn stay(trial: Game, leg: outlook.Leg) {
 
   if leg.barn_shortfall > 0 {
     ui.text("It's {words.sacks(leg.barn_shortfall)} short, so the court will forage!", palette.bad)
-  } else if outlook.forecast(trial).ends >= calendar.winter {
+  } else if outlook.forecast(trial).lasts_until_winter() {
     ui.text("It stays until winter.", palette.plain)
   } else if leg.wagons_after < ration {
     ui.text(
@@ -151,7 +150,7 @@ fn guests(trial: Game, leg: outlook.Leg) {
   }
 
   for letter in plan.unplaced {
-    fate = if plan.ends >= calendar.winter { "will never come" } else { "waits for a later mark" }
+    fate = if plan.lasts_until_winter() { "will never come" } else { "waits for a later mark" }
     ui.text("The {letter.party} (day {letter.due_day()}) {fate}.", palette.plain)
   }
 }

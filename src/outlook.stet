@@ -3,7 +3,7 @@ import ./calendar { Time }
 import ./court { Mark, Nights, Stop }
 import ./game { Game }
 import ./guests { Letter }
-import ./kingdom { Door, TownId, door_of, town_count, town_of }
+import ./kingdom { Door, TownId, door_of, town_count }
 import ./news { News }
 import ./purveyance { ration, wagon_room }
 import ./verdict
@@ -13,8 +13,8 @@ import ./world { World }
 // town hasn't been inspected.
 pub fn winter_store(tour: Game, town: TownId) -> Size? {
   count = try tour.counts.get(town)
-  visits = forecast(tour).legs
-    .filter(leg => town_of(leg.stop.mark.barn) == town and leg.stop.arrives <= calendar.winter)
+  visits =
+    forecast(tour).legs.filter(leg => leg.stop.town() == town and leg.stop.is_before_winter())
   count.stored.sum() + count.hidden - visits.sum(leg => leg.found)
 }
 
@@ -74,6 +74,8 @@ pub data Forecast {
   may_forage_today: Bool,
 }
 
+pub fn Forecast.lasts_until_winter(self) -> Bool { calendar.lasts_until_winter(@ends) }
+
 // What foragers would take, and the warnings that they'd set off, are left out of all the figures.
 pub fn Forecast.may_forage(self) -> Bool { @may_forage_for_marks or @may_forage_today }
 
@@ -100,11 +102,11 @@ pub fn forecast(tour: Game) -> Forecast {
     // A barn that was never counted is taken to hold just enough for its tally.
     barn = barn_on_arrival(tour, news, stop)
     (found, spirited_away) = barn else (for_stay, 0)
-    party = if stop.arrives <= calendar.winter { guests.join(stop.arrives) } else { none }
+    party = if stop.is_before_winter() { guests.join(stop.arrives) } else { none }
     visit = party.map(letter => visit_at(stop.mark, letter, barn.map(sacks => sacks.0)))
     served = if visit is some(Visit { needed, welcome: :banquet, .. }) { needed } else { for_stay }
     road_shortfall = max(on_road - wagons, 0)
-    barn_shortfall = if stop.arrives <= calendar.winter { max(for_stay - found, 0) } else { 0 }
+    barn_shortfall = if stop.is_before_winter() { max(for_stay - found, 0) } else { 0 }
     wagons = min(max(wagons - on_road, 0) + max(found - served, 0), wagon_room)
     leg = Leg {
       stop,
@@ -119,7 +121,7 @@ pub fn forecast(tour: Game) -> Forecast {
 
     may_forage = may_forage or may_fall_short(tour, leg)
     legs.push(leg)
-    if found > 0 { news.spread(town_of(stop.mark.barn), stop.arrives) }
+    if found > 0 { news.spread(stop.town(), stop.arrives) }
   }
 
   Forecast {
@@ -148,8 +150,8 @@ fn is_stay_short(state: World) -> Bool {
 }
 
 fn may_fall_short(tour: Game, leg: Leg) -> Bool {
-  is_unseen = not tour.counts.has(town_of(leg.stop.mark.barn))
-  leg.is_short() or (is_unseen and leg.stop.arrives <= calendar.winter)
+  is_unseen = not tour.counts.has(leg.stop.town())
+  leg.is_short() or (is_unseen and leg.stop.is_before_winter())
 }
 
 // Tonight's dinner comes from the next mark if the court gets there today, or else from the wagons.
@@ -165,7 +167,7 @@ fn may_lack_dinner(tour: Game, legs: [Leg]) -> Bool {
 
 // Splits a barn's last count into the sacks that the court will find and those that it won't.
 fn barn_on_arrival(tour: Game, news: News, stop: Stop) -> (Size, Size)? {
-  town = town_of(stop.mark.barn)
+  town = stop.town()
   count = try tour.counts.get(town)
   sacks = count.stored[door_of(stop.mark.barn)]
   var gone = 0

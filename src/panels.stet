@@ -4,7 +4,7 @@ import extra/tui { Run, Style }
 import ./calendar
 import ./game { Entry, Game }
 import ./guests { Letter }
-import ./kingdom { Door, RoadKind, TownId, barn_at, barns_per_town, town_of }
+import ./kingdom { Door, RoadKind, TownId, barn_at, barns_per_town }
 import ./outlook { Forecast }
 import ./palette
 import ./verdict
@@ -115,7 +115,7 @@ fn roads(tour: Game, id: TownId, kind: RoadKind, title: Str, style: Style) {
 // Where the court is, and on the next row where it's going.
 pub fn court_rows(tour: Game) {
   plan = outlook.forecast(tour)
-  supply = if plan.ends >= calendar.winter {
+  supply = if plan.lasts_until_winter() {
     Run { text: "Lodged until winter", style: palette.good }
   } else if plan.ends > tour.world.now {
     is_soon = plan.ends - tour.world.now <= 2 * calendar.watches_per_day
@@ -143,7 +143,7 @@ pub fn court_rows(tour: Game) {
     },
   ]
   for place, leg in plan.legs {
-    name = tour.world.kingdom.towns[town_of(leg.stop.mark.barn)].name
+    name = tour.world.kingdom.towns[leg.stop.town()].name
     is_short = leg.is_short()
     runs.push(Run { text: "{place + 1} ", style: palette.royal })
     runs.push(Run {
@@ -190,7 +190,7 @@ fn next_party(tour: Game, plan: Forecast, letter: Letter) -> (Text, Style) {
 }
 
 fn mark_name(tour: Game, plan: Forecast, place: Size) -> Text {
-  "mark {place + 1}, {tour.world.kingdom.towns[town_of(plan.legs[place].stop.mark.barn)].name}"
+  "mark {place + 1}, {tour.world.kingdom.towns[plan.legs[place].stop.town()].name}"
 }
 
 fn whereabouts(tour: Game) -> Text {

@@ -3,7 +3,7 @@ import extra/term_ui as ui
 import extra/tui { Key, Run }
 import ./calendar
 import ./game { Game }
-import ./kingdom { door_of, town_of }
+import ./kingdom { door_of }
 import ./outlook { Forecast, Leg }
 import ./palette
 import ./purveyance { ration }
@@ -43,7 +43,7 @@ fn headings(tour: Game, plan: Forecast) -> List<Run> {
     rows.push(Run { text: "Foragers may go out, and upset these figures.", style: palette.warning })
   }
 
-  if plan.legs.any(leg => not tour.counts.has(town_of(leg.stop.mark.barn))) {
+  if plan.legs.any(leg => not tour.counts.has(leg.stop.town())) {
     rows.push(Run {
       text: "A barn with a ? isn't inspected, and is taken to hold just its tally.",
       style: palette.warning,
@@ -83,14 +83,14 @@ fn marks(tour: Game, plan: Forecast) -> List<Run> {
 }
 
 fn mark_row(tour: Game, place: Size, leg: Leg) -> Run {
-  (mark, town) = (leg.stop.mark, town_of(leg.stop.mark.barn))
-  (expected, needed) = if leg.stop.arrives > calendar.winter {
-    ("-", "-")
-  } else {
+  (mark, town) = (leg.stop.mark, leg.stop.town())
+  (expected, needed) = if leg.stop.is_before_winter() {
     (
       if tour.counts.has(town) { "{leg.found}" } else { "?" },
       "{leg.visit?.needed else (mark.nights * ration)}",
     )
+  } else {
+    ("-", "-")
   }
 
   Run {
@@ -115,9 +115,9 @@ fn mark_row(tour: Game, place: Size, leg: Leg) -> Run {
 
 fn wagons(leg: Leg) -> Text {
   if leg.road_shortfall > 0 { return "lack {leg.road_shortfall} on the way" }
-  if leg.stop.arrives > calendar.winter { return "come after winter" }
-  last_day = words.day_ending(leg.stop.arrives) + leg.stop.mark.nights - 1
-  if last_day >= calendar.tour_days { "stay until winter" } else { "leave with {leg.wagons_after}" }
+  if not leg.stop.is_before_winter() { return "come after winter" }
+  if calendar.lasts_until_winter(leg.stop.ends()) { return "stay until winter" }
+  "leave with {leg.wagons_after}"
 }
 
 fn parties(plan: Forecast) -> List<Run> {

@@ -25,7 +25,7 @@ pub fn banquet(letter: Letter) -> Text { "{letter.party}'s banquet of {letter.ba
 
 // What will become of a party that no mark takes.
 pub fn unplaced(plan: Forecast, letter: Letter) -> Text {
-  fate = if plan.ends >= calendar.winter { "won't come before winter" } else { "has no mark yet" }
+  fate = if plan.lasts_until_winter() { "won't come before winter" } else { "has no mark yet" }
   "is due on day {letter.due_day()}, and {fate}"
 }
 
