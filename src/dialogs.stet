@@ -2,6 +2,7 @@
 import extra/term_ui as ui
 import ./app { App }
 import ./court { Nights }
+import ./forager_warning
 import ./game { Game }
 import ./kingdom { Door, barn_at }
 import ./outlook
@@ -73,7 +74,7 @@ fn chalking(tour: Game, door: Door, nights: Nights) {
       palette.strong,
     )
     ui.label("")
-    if outlook.forecast(tour).may_forage_for_marks {
+    if forager_warning.is_needed(trial, outlook.forecast(trial), :new_mark) {
       ui.text("Foragers may go out first, and upset all this.", palette.warning)
     }
 
@@ -105,7 +106,7 @@ fn arrival(leg: outlook.Leg) {
 
 // `trial` is the game with the new mark made.
 fn stay(trial: Game, leg: outlook.Leg) {
-  if not trial.counts.has(trial.town) {
+  if not leg.is_inspected {
     return ui.text("You haven't looked behind this door.", palette.warning)
   }
 

@@ -1,6 +1,5 @@
 // Examples of where and when the screen warns of foragers. foretelling.tests has the random tours.
 import ./fixtures { high_street, letter_from, play }
-import ./game { Game }
 import ./palette
 import ./player { Player, box_text }
 

@@ -7,7 +7,7 @@ import ./kingdom { Door, TownId, door_of, town_count }
 import ./news { News }
 import ./purveyance { ration, wagon_room }
 import ./verdict
-import ./world { World }
+import ./world
 
 // Returns what a town will have left once the court has been to its chalked doors, or none if the
 // town hasn't been inspected.
@@ -49,6 +49,7 @@ pub data Visit { letter: Letter, needed: Size, welcome: Welcome }
 pub data Leg {
   stop: Stop,
   visit: Visit?,
+  is_inspected: Bool,
   // What should be behind the door when the court opens it, and what will have gone by then.
   found: Size,
   spirited_away: Size,
@@ -57,8 +58,6 @@ pub data Leg {
   road_shortfall: Size,
   barn_shortfall: Size,
   wagons_after: Size,
-  // Whether foragers may go out before the court moves in here.
-  may_be_upset: Bool,
 }
 
 pub fn Leg.is_short(self) -> Bool { @road_shortfall > 0 or @barn_shortfall > 0 }
@@ -68,16 +67,9 @@ pub data Forecast {
   ends: Time,
   // The parties that are expected, and that no mark will take before winter.
   unplaced: List<Letter>,
-  // Whether foragers may go out before the marks end or winter comes.
-  may_forage_for_marks: Bool,
-  // Whether they may go out before tomorrow, with or without a mark.
-  may_forage_today: Bool,
 }
 
 pub fn Forecast.lasts_until_winter(self) -> Bool { calendar.lasts_until_winter(@ends) }
-
-// What foragers would take, and the warnings that they'd set off, are left out of all the figures.
-pub fn Forecast.may_forage(self) -> Bool { @may_forage_for_marks or @may_forage_today }
 
 // Returns the place of the first mark that the wagons won't last to, after a banquet that's to
 // come.
@@ -88,10 +80,11 @@ pub fn Forecast.bare_after_banquet(self) -> Int? {
 }
 
 // This allows for the parties that have written, and the warnings that the marks will set off.
+// It leaves out foragers, and forager_warning says when that may matter.
 pub fn forecast(tour: Game) -> Forecast {
   itinerary = tour.world.court.itinerary(tour.world.kingdom, tour.world.now)
   var legs = List<Leg>(), wagons = tour.world.grain.on_wagons, news = copy tour.world.news
-  var guests = copy tour.world.guests, may_forage = is_stay_short(tour.world)
+  var guests = copy tour.world.guests
   if tour.world.court.nights_left > 0 {
     wagons = (wagons - tour.world.court.nights_left * ration).clamp(0, wagon_room)
   }
@@ -111,26 +104,19 @@ pub fn forecast(tour: Game) -> Forecast {
     leg = Leg {
       stop,
       visit,
+      is_inspected: barn is not none,
       found,
       spirited_away,
       road_shortfall,
       barn_shortfall,
       wagons_after: wagons,
-      may_be_upset: may_forage or road_shortfall > 0,
     }
 
-    may_forage = may_forage or may_fall_short(tour, leg)
     legs.push(leg)
     if found > 0 { news.spread(stop.town(), stop.arrives) }
   }
 
-  Forecast {
-    may_forage_for_marks: may_forage,
-    may_forage_today: may_lack_dinner(tour, legs),
-    legs,
-    ends: itinerary.ends,
-    unplaced: guests.expected(),
-  }
+  Forecast { legs, ends: itinerary.ends, unplaced: guests.expected() }
 }
 
 fn visit_at(mark: Mark, letter: Letter, found: Size?) -> Visit {
@@ -141,28 +127,6 @@ fn visit_at(mark: Mark, letter: Letter, found: Size?) -> Visit {
   }
 
   Visit { letter, needed, welcome }
-}
-
-// Whether the wagons will run out where the court is staying now.
-fn is_stay_short(state: World) -> Bool {
-  nights_to_winter = calendar.tour_days - calendar.day_of(state.now) + 1
-  state.grain.on_wagons < min(state.court.nights_left, nights_to_winter) * ration
-}
-
-fn may_fall_short(tour: Game, leg: Leg) -> Bool {
-  is_unseen = not tour.counts.has(leg.stop.town())
-  leg.is_short() or (is_unseen and leg.stop.is_before_winter())
-}
-
-// Tonight's dinner comes from the next mark if the court gets there today, or else from the wagons.
-fn may_lack_dinner(tour: Game, legs: [Leg]) -> Bool {
-  if tour.outcome() is not none { return false }
-  dinner_time = calendar.day_of(tour.world.now) * calendar.watches_per_day
-  if legs.first() is some(leg) and leg.stop.arrives <= dinner_time {
-    may_fall_short(tour, leg)
-  } else {
-    tour.world.grain.on_wagons < ration
-  }
 }
 
 // Splits a barn's last count into the sacks that the court will find and those that it won't.

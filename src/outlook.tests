@@ -3,6 +3,7 @@ import ./fixtures {
   bishop_at_town_9, early_letters, high_street, letter_from, play, random_ride, street_with_barns,
   try_to, wait_until,
 }
+import ./forager_warning
 import ./game { Order }
 import ./generate
 import ./kingdom
@@ -103,9 +104,10 @@ test "the forecast takes a banquet off the wagons" {
 }
 
 test "a party that will be snubbed takes nothing off the wagons, and sends out no foragers" {
-  plan = forecast(bishop_at_town_9(street_with_barns([27, 20, 20])))
+  tour = bishop_at_town_9(street_with_barns([27, 20, 20]))
+  plan = forecast(tour)
   expect plan.legs[0].visit?.welcome == :snub(1) and plan.legs[0].wagons_after == 11
-  expect not plan.may_forage()
+  expect not forager_warning.is_needed(tour, plan, :plan)
 }
 
 test "a party is forecast only once it has written, and is promised nothing at an unseen barn" {

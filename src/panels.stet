@@ -2,6 +2,7 @@
 import extra/term_ui as ui
 import extra/tui { Run, Style }
 import ./calendar
+import ./forager_warning
 import ./game { Entry, Game }
 import ./guests { Letter }
 import ./kingdom { Door, RoadKind, TownId, barn_at, barns_per_town }
@@ -88,9 +89,7 @@ pub fn winter_rows(tour: Game, id: TownId, title: Str = "Winter") {
   need = tour.world.kingdom.towns[id].winter_need
   shortage = verdict.winter_shortage(tour.world, id)
   plan = outlook.forecast(tour)
-
-  // A town that wasn't inspected has no forecast to upset, so it warns only on the day.
-  may_forage = if tour.counts.has(id) { plan.may_forage() } else { plan.may_forage_today }
+  may_forage = forager_warning.is_needed(tour, plan, :winter(id))
   match outlook.winter_store(tour, id) {
     some(store) => ui.label(
       "{title}: needs {need}, keeps {store}",
@@ -175,10 +174,11 @@ pub fn guest_rows(tour: Game) -> List<Run> {
 fn next_party(tour: Game, plan: Forecast, letter: Letter) -> (Text, Style) {
   for place, leg in plan.legs {
     visit = leg.visit else continue
+    may_forage = forager_warning.is_needed(tour, plan, :banquet(place))
     (state, style): (Text, Style) = match visit.welcome {
       :unknown => ("barn not inspected", palette.warning)
       :snub(lacking) => ("{words.sacks(lacking)} lacking!", palette.bad)
-      :banquet if leg.may_be_upset => ("foragers may upset it", palette.warning)
+      :banquet if may_forage => ("foragers may upset it", palette.warning)
       :banquet => ("enough is there", palette.good)
     }
 

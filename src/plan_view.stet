@@ -2,6 +2,7 @@
 import extra/term_ui as ui
 import extra/tui { Key, Run }
 import ./calendar
+import ./forager_warning
 import ./game { Game }
 import ./kingdom { door_of }
 import ./outlook { Forecast, Leg }
@@ -39,11 +40,11 @@ pub fn show(tour: Game, room: Size) {
 
 fn headings(tour: Game, plan: Forecast) -> List<Run> {
   var rows = List<Run>()
-  if plan.may_forage() {
+  if forager_warning.is_needed(tour, plan, :plan) {
     rows.push(Run { text: "Foragers may go out, and upset these figures.", style: palette.warning })
   }
 
-  if plan.legs.any(leg => not tour.counts.has(leg.stop.town())) {
+  if plan.legs.any(leg => not leg.is_inspected) {
     rows.push(Run {
       text: "A barn with a ? isn't inspected, and is taken to hold just its tally.",
       style: palette.warning,
@@ -86,7 +87,7 @@ fn mark_row(tour: Game, place: Size, leg: Leg) -> Run {
   (mark, town) = (leg.stop.mark, leg.stop.town())
   (expected, needed) = if leg.stop.is_before_winter() {
     (
-      if tour.counts.has(town) { "{leg.found}" } else { "?" },
+      if leg.is_inspected { "{leg.found}" } else { "?" },
       "{leg.visit?.needed else (mark.nights * ration)}",
     )
   } else {
