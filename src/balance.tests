@@ -32,7 +32,7 @@ fn safe_mark(tour: Game) -> Order? {
 
       suits_guests = leg.visit?.welcome is not some(:snub(_))
         and (leg.wagons_after == wagon_room or not may_have_guests(leg))
-      rank = (suits_guests, leg.found)
+      rank = (suits_guests, leg.barn.found)
       if is_safe and rank > best_rank { (best, best_rank) = (:chalk(door, nights), rank) }
     }
   }
@@ -69,7 +69,7 @@ type Officer = careful | greedy
 // afford a frightened reeve's oath.
 fn chalk_carefully(edit tour: Game) {
   if tour.refusal(:chalk(0, 1)) is none
-      and outlook.last_leg(outlook.with_mark(tour, 0, 1)).spirited_away >= 6 {
+      and outlook.last_leg(outlook.with_mark(tour, 0, 1)).barn.spirited_away >= 6 {
     try_to(edit tour, :offer(:oath, tour.asking_price(:oath)))
   }
 
@@ -102,7 +102,7 @@ fn errand(tour: Game) -> (BarnId, Size)? {
   legs = outlook.forecast(tour).legs
   for place, leg in legs {
     visit = leg.visit else continue
-    lacking = max(visit.needed - leg.found, 0) + (legs.get(place + 1)?.road_shortfall else 0)
+    lacking = max(visit.needed - leg.barn.found, 0) + (legs.get(place + 1)?.road_shortfall else 0)
     is_in_time = tour.world.now + tour.ride_time(leg.stop.town()) < leg.stop.arrives
     if 0 < lacking <= tour.world.grain.on_mules and is_in_time {
       return (leg.stop.mark.barn, lacking)

@@ -106,13 +106,13 @@ fn arrival(leg: outlook.Leg) {
 
 // `trial` is the game with the new mark made.
 fn stay(trial: Game, leg: outlook.Leg) {
-  if not leg.is_inspected {
+  if not leg.barn.is_inspected {
     return ui.text("You haven't looked behind this door.", palette.warning)
   }
 
-  if leg.spirited_away > 0 {
+  if leg.barn.spirited_away > 0 {
     ui.text(
-      "Word will be here first: {words.sacks(leg.spirited_away)} will go into the pit, leaving {leg.found}.",
+      "Word will be here first: {words.sacks(leg.barn.spirited_away)} will go into the pit, leaving {leg.barn.found}.",
       palette.warning,
     )
   }

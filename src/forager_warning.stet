@@ -41,5 +41,5 @@ fn may_go_out_during(tour: Game, legs: [Leg]) -> Bool {
 }
 
 fn may_fall_short(leg: Leg) -> Bool {
-  leg.is_short() or (not leg.is_inspected and leg.stop.is_before_winter())
+  leg.is_short() or (not leg.barn.is_inspected and leg.stop.is_before_winter())
 }

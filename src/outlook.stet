@@ -1,13 +1,13 @@
 // What the officer can expect, going by the last counts. Villagers may have other plans.
 import ./calendar { Time }
-import ./court { Mark, Nights, Stop }
+import ./court { Nights, Stop }
 import ./game { Game }
-import ./guests { Letter }
+import ./guests { Guests, Letter }
 import ./kingdom { Door, TownId, door_of, town_count }
 import ./news { News }
 import ./purveyance { ration, wagon_room }
 import ./verdict
-import ./world
+import ./world { World }
 
 // Returns what a town will have left once the court has been to its chalked doors, or none if the
 // town hasn't been inspected.
@@ -15,7 +15,7 @@ pub fn winter_store(tour: Game, town: TownId) -> Size? {
   count = try tour.counts.get(town)
   visits =
     forecast(tour).legs.filter(leg => leg.stop.town() == town and leg.stop.is_before_winter())
-  count.stored.sum() + count.hidden - visits.sum(leg => leg.found)
+  count.stored.sum() + count.hidden - visits.sum(leg => leg.barn.found)
 }
 
 // Whether a town is short for the winter already, or will be once the court has been.
@@ -40,6 +40,10 @@ pub fn sellers(tour: Game) -> List<Seller> {
   found.sorted_by(seller => seller.ride)
 }
 
+// What should be behind a door when the court opens it, and what will have gone to the pit by then.
+// A barn that wasn't inspected is taken to hold just enough for its tally.
+pub data Barn { is_inspected: Bool, found: Size, spirited_away: Size }
+
 // What a party can expect at its mark. That's unknown if the barn hasn't been inspected.
 pub type Welcome = banquet | snub(lacking: Size) | unknown
 
@@ -48,11 +52,8 @@ pub data Visit { letter: Letter, needed: Size, welcome: Welcome }
 
 pub data Leg {
   stop: Stop,
+  barn: Barn,
   visit: Visit?,
-  is_inspected: Bool,
-  // What should be behind the door when the court opens it, and what will have gone by then.
-  found: Size,
-  spirited_away: Size,
   // The sacks that the wagons will lack on the way there, and that the barn will lack for the stay.
   // Nothing is lacking once winter has come.
   road_shortfall: Size,
@@ -83,56 +84,34 @@ pub fn Forecast.bare_after_banquet(self) -> Int? {
 // It leaves out foragers, and forager_warning says when that may matter.
 pub fn forecast(tour: Game) -> Forecast {
   itinerary = tour.world.court.itinerary(tour.world.kingdom, tour.world.now)
-  var legs = List<Leg>(), wagons = tour.world.grain.on_wagons, news = copy tour.world.news
-  var guests = copy tour.world.guests
-  if tour.world.court.nights_left > 0 {
-    wagons = (wagons - tour.world.court.nights_left * ration).clamp(0, wagon_room)
-  }
-
-  for stop in itinerary.stops {
-    (on_road, for_stay) = (stop.road_nights * ration, stop.mark.nights * ration)
-
-    // A barn that was never counted is taken to hold just enough for its tally.
-    barn = barn_on_arrival(tour, news, stop)
-    (found, spirited_away) = barn else (for_stay, 0)
-    party = if stop.is_before_winter() { guests.join(stop.arrives) } else { none }
-    visit = party.map(letter => visit_at(stop.mark, letter, barn.map(sacks => sacks.0)))
-    served = if visit is some(Visit { needed, welcome: :banquet, .. }) { needed } else { for_stay }
-    road_shortfall = max(on_road - wagons, 0)
-    barn_shortfall = if stop.is_before_winter() { max(for_stay - found, 0) } else { 0 }
-    wagons = min(max(wagons - on_road, 0) + max(found - served, 0), wagon_room)
-    leg = Leg {
-      stop,
-      visit,
-      is_inspected: barn is not none,
-      found,
-      spirited_away,
-      road_shortfall,
-      barn_shortfall,
-      wagons_after: wagons,
-    }
-
+  var legs = List<Leg>(), guests = copy tour.world.guests, wagons = wagons_after_stay(tour.world)
+  for place, barn in barns_on_arrival(tour, itinerary.stops) {
+    stop = itinerary.stops[place]
+    leg = leg_to(stop, barn, visit_at(stop, barn, edit guests), wagons)
+    wagons = leg.wagons_after
     legs.push(leg)
-    if found > 0 { news.spread(stop.town(), stop.arrives) }
   }
 
   Forecast { legs, ends: itinerary.ends, unplaced: guests.expected() }
 }
 
-fn visit_at(mark: Mark, letter: Letter, found: Size?) -> Visit {
-  needed = purveyance.needed_with_banquet(mark, letter.banquet)
-  welcome: Welcome = match found {
-    none => :unknown
-    some(sacks) => if sacks < needed { :snub(needed - sacks) } else { :banquet }
+// Follows word from stop to stop, since each barn that's emptied may spoil the later ones.
+fn barns_on_arrival(tour: Game, stops: [Stop]) -> List<Barn> {
+  var barns = List<Barn>(), news = copy tour.world.news
+  for stop in stops {
+    barn = barn_on_arrival(tour, news, stop)
+    if barn.found > 0 { news.spread(stop.town(), stop.arrives) }
+    barns.push(barn)
   }
 
-  Visit { letter, needed, welcome }
+  barns
 }
 
-// Splits a barn's last count into the sacks that the court will find and those that it won't.
-fn barn_on_arrival(tour: Game, news: News, stop: Stop) -> (Size, Size)? {
+fn barn_on_arrival(tour: Game, news: News, stop: Stop) -> Barn {
   town = stop.town()
-  count = try tour.counts.get(town)
+  count = tour.counts.get(town)
+    else return Barn { is_inspected: false, found: stop.mark.nights * ration, spirited_away: 0 }
+
   sacks = count.stored[door_of(stop.mark.barn)]
   var gone = 0
   for time in count.at..stop.arrives {
@@ -141,7 +120,43 @@ fn barn_on_arrival(tour: Game, news: News, stop: Stop) -> (Size, Size)? {
     }
   }
 
-  (sacks - gone, gone)
+  Barn { is_inspected: true, found: sacks - gone, spirited_away: gone }
+}
+
+// Takes the party that will join at this stop from those that are expected, if one will.
+fn visit_at(stop: Stop, barn: Barn, edit guests: Guests) -> Visit? {
+  if not stop.is_before_winter() { return none }
+  letter = try guests.join(stop.arrives)
+  needed = purveyance.needed_with_banquet(stop.mark, letter.banquet)
+  welcome: Welcome = if not barn.is_inspected {
+    :unknown
+  } else if barn.found < needed {
+    :snub(needed - barn.found)
+  } else {
+    :banquet
+  }
+
+  Visit { letter, needed, welcome }
+}
+
+// What will be on the wagons once the court has finished the stay that it's on, if any.
+fn wagons_after_stay(state: World) -> Size {
+  if state.court.nights_left == 0 { return state.grain.on_wagons }
+  (state.grain.on_wagons - state.court.nights_left * ration).clamp(0, wagon_room)
+}
+
+// Follows wagons that set out with so many sacks along the road to a stop, and through its stay.
+fn leg_to(stop: Stop, barn: Barn, take visit: Visit?, wagons: Size) -> Leg {
+  (on_road, for_stay) = (stop.road_nights * ration, stop.mark.nights * ration)
+  served = if visit is some(Visit { needed, welcome: :banquet, .. }) { needed } else { for_stay }
+  Leg {
+    stop,
+    barn,
+    visit,
+    road_shortfall: max(on_road - wagons, 0),
+    barn_shortfall: if stop.is_before_winter() { max(for_stay - barn.found, 0) } else { 0 },
+    wagons_after: min(max(wagons - on_road, 0) + max(barn.found - served, 0), wagon_room),
+  }
 }
 
 // Returns the game as it would be with one more mark, which the officer has to be free to make.

@@ -47,7 +47,7 @@ test "the forecast sees that word of one mark will spoil the next" {
   var tour = Game.new(high_street())
   play(edit tour, [:ride(1), :chalk(0, 2), :ride(2), :inspect, :chalk(0, 1)])
   leg = last_leg(tour)
-  expect (leg.found, leg.spirited_away) == (18, 2) and winter_store(tour, 2) == 42
+  expect (leg.barn.found, leg.barn.spirited_away) == (18, 2) and winter_store(tour, 2) == 42
   wait_until(edit tour, leg.stop.arrives)
   expect tour.chronicle.any(entry => entry.event == :moved_in(leg.stop.mark, 18, 0))
 }
@@ -92,7 +92,7 @@ test "a mark on an empty barn isn't expected to set off a warning" {
   realm.harvest[0] = 0
   var tour = Game.new(realm)
   play(edit tour, [:inspect, :chalk(0, 4), :ride(1), :inspect, :chalk(0, 1)])
-  expect last_leg(tour).spirited_away == 0
+  expect last_leg(tour).barn.spirited_away == 0
 }
 
 test "the forecast takes a banquet off the wagons" {
@@ -161,7 +161,7 @@ fn check_forecast(tour: Game) {
       :moved_in(mark, found, shortfall) = event else continue
       leg = legs[reached]
       expect (leg.stop.mark, leg.stop.arrives) == (mark, state.now)
-      expect (leg.found, leg.barn_shortfall, leg.road_shortfall) == (found, shortfall, 0)
+      expect (leg.barn.found, leg.barn_shortfall, leg.road_shortfall) == (found, shortfall, 0)
       expect events.filter(told => told is :banqueted(_) | :snubbed(_)) == foretold_guests(leg)
       reached += 1
 

@@ -44,7 +44,7 @@ fn headings(tour: Game, plan: Forecast) -> List<Run> {
     rows.push(Run { text: "Foragers may go out, and upset these figures.", style: palette.warning })
   }
 
-  if plan.legs.any(leg => not leg.is_inspected) {
+  if plan.legs.any(leg => not leg.barn.is_inspected) {
     rows.push(Run {
       text: "A barn with a ? isn't inspected, and is taken to hold just its tally.",
       style: palette.warning,
@@ -87,7 +87,7 @@ fn mark_row(tour: Game, place: Size, leg: Leg) -> Run {
   (mark, town) = (leg.stop.mark, leg.stop.town())
   (expected, needed) = if leg.stop.is_before_winter() {
     (
-      if leg.is_inspected { "{leg.found}" } else { "?" },
+      if leg.barn.is_inspected { "{leg.barn.found}" } else { "?" },
       "{leg.visit?.needed else (mark.nights * ration)}",
     )
   } else {
