@@ -24,8 +24,9 @@ fn safe_mark(tour: Game) -> Order? {
     if tour.refusal(:chalk(door, 1)) is not none { continue }
     for nights in reverse 1..=most_nights {
       trial = outlook.with_mark(tour, door, nights)
-      leg = outlook.last_leg(trial)
-      store = outlook.winter_store(trial, tour.town) else return none
+      plan = outlook.forecast(trial)
+      leg = plan.last_leg()
+      store = outlook.winter_store(trial, plan, tour.town) else return none
       is_safe = leg.barn_shortfall == 0
         and leg.wagons_after >= ration
         and store >= tour.world.kingdom.towns[tour.town].winter_need
@@ -69,14 +70,14 @@ type Officer = careful | greedy
 // afford a frightened reeve's oath.
 fn chalk_carefully(edit tour: Game) {
   if tour.refusal(:chalk(0, 1)) is none
-      and outlook.last_leg(outlook.with_mark(tour, 0, 1)).barn.spirited_away >= 6 {
+      and outlook.forecast(outlook.with_mark(tour, 0, 1)).last_leg().barn.spirited_away >= 6 {
     try_to(edit tour, :offer(:oath, tour.asking_price(:oath)))
   }
 
   for _ in 0..barns_per_town {
     if outlook.forecast(tour).lasts_until_winter() { return }
     play(edit tour, [safe_mark(tour) else break])
-    leg = outlook.last_leg(tour)
+    leg = outlook.forecast(tour).last_leg()
     sacks = min(tour.world.grain.on_mules, wagon_room - leg.wagons_after)
     if may_have_guests(leg) {
       try_to(edit tour, :unload(door_of(leg.stop.mark.barn), sacks))

@@ -5,7 +5,7 @@ import ./court { Nights }
 import ./forager_warning
 import ./game { Game }
 import ./kingdom { Door, barn_at }
-import ./outlook
+import ./outlook { Forecast, Leg }
 import ./pages
 import ./palette
 import ./panels
@@ -23,7 +23,7 @@ const chronicle_rows = 19
 const box_rows = 4
 
 // `rows` is the window's height.
-pub fn show(state: App, rows: Size) {
+pub fn show(state: App, plan: Forecast, rows: Size) {
   if state.game.outcome() is some(outcome) {
     keys = [("r", "try this kingdom again"), ("n", "next kingdom"), ("q", "quit")]
     return box(pages.title(outcome), wide, keys, () => pages.reckoning(state.game, outcome))
@@ -34,7 +34,7 @@ pub fn show(state: App, rows: Size) {
     :briefing => box("Ahead of the Queen", wide, [("Any key", "to horse!")], pages.briefing)
     :chronicle => chronicle(state.game)
     :plan => box("Your plan", wide, [("↑↓", "scroll"), ("Esc", "close")], () => {
-      plan_view.show(state.game, rows - box_rows)
+      plan_view.show(state.game, plan, rows - box_rows)
     })
     :quitting => box("Resign your post?", narrow, [("y", "quit"), ("Esc", "ride on")], () => {
       ui.label("The tour won't be saved.", palette.plain)
@@ -66,7 +66,8 @@ fn chronicle(tour: Game) {
 // Shows what a mark would lead to, by trying it on a copy of the game.
 fn chalking(tour: Game, door: Door, nights: Nights) {
   trial = outlook.with_mark(tour, door, nights)
-  leg = outlook.last_leg(trial)
+  plan = outlook.forecast(trial)
+  leg = plan.last_leg()
   title = "Chalk {words.barn_title(tour.world.kingdom, barn_at(tour.town, door))}"
   box(title, narrow, [("←→", "nights"), ("Enter", "chalk it"), ("Esc", "leave it")], () => {
     ui.label(
@@ -74,21 +75,21 @@ fn chalking(tour: Game, door: Door, nights: Nights) {
       palette.strong,
     )
     ui.label("")
-    if forager_warning.is_needed(trial, outlook.forecast(trial), :new_mark) {
+    if forager_warning.is_needed(trial, plan, :new_mark) {
       ui.text("Foragers may go out first, and upset all this.", palette.warning)
     }
 
     arrival(leg)
     if leg.stop.is_before_winter() {
-      stay(trial, leg)
-      panels.winter_rows(trial, tour.town)
+      stay(plan, leg)
+      panels.winter_rows(trial, plan, tour.town)
     }
 
-    guests(trial, leg)
+    guests(trial, plan, leg)
   })
 }
 
-fn arrival(leg: outlook.Leg) {
+fn arrival(leg: Leg) {
   road = if leg.stop.road_nights > 0 {
     ", after {words.nights(leg.stop.road_nights)} on the road"
   } else {
@@ -104,8 +105,7 @@ fn arrival(leg: outlook.Leg) {
   if leg.road_shortfall > 0 { ui.text("The wagons will run out on the way!", palette.bad) }
 }
 
-// `trial` is the game with the new mark made.
-fn stay(trial: Game, leg: outlook.Leg) {
+fn stay(plan: Forecast, leg: Leg) {
   if not leg.barn.is_inspected {
     return ui.text("You haven't looked behind this door.", palette.warning)
   }
@@ -119,7 +119,7 @@ fn stay(trial: Game, leg: outlook.Leg) {
 
   if leg.barn_shortfall > 0 {
     ui.text("It's {words.sacks(leg.barn_shortfall)} short, so the court will forage!", palette.bad)
-  } else if outlook.forecast(trial).lasts_until_winter() {
+  } else if plan.lasts_until_winter() {
     ui.text("It stays until winter.", palette.plain)
   } else if leg.wagons_after < ration {
     ui.text(
@@ -132,9 +132,8 @@ fn stay(trial: Game, leg: outlook.Leg) {
 }
 
 // What the new mark means for the parties that are expected.
-fn guests(trial: Game, leg: outlook.Leg) {
+fn guests(trial: Game, plan: Forecast, leg: Leg) {
   if trial.world.guests.expected().is_empty() { return }
-  plan = outlook.forecast(trial)
   ui.label("")
   if leg.visit is some(visit) {
     ui.text(
@@ -209,12 +208,13 @@ fn choosing_deal(tour: Game) {
 }
 
 fn haggling(tour: Game, deal: Deal, offer: Size) {
+  trial = tour.with_deal(deal)
   reeve_box(tour, [("←→", "crowns"), ("Enter", "offer"), ("Esc", "leave")], () => {
     ui.label("{request(tour, deal)}? He asks {tour.asking_price(deal)}.", palette.plain)
     ui.label("◀ Offer {words.crowns(offer)} ▶", palette.strong)
     ui.label("If he turns you down, you lose a watch.", palette.faint)
     ui.label("")
-    panels.winter_rows(tour.with_deal(deal), tour.town, "Winter after this")
+    panels.winter_rows(trial, outlook.forecast(trial), tour.town, "Winter after this")
   })
 }
 

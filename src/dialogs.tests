@@ -115,7 +115,8 @@ test "chalking says when a mark leaves a party no way to come" {
   expect chalking_text(tour, 0, 4).contains("The Abbess (day 28) will never come.")
 
   play(edit tour, [:chalk(0, 4)])
-  expect panels.guest_rows(tour)[0].text.ends_with("is due on day 28, and won't come before winter")
+  expect panels.guest_rows(tour, outlook.forecast(tour))[0].text
+    .ends_with("is due on day 28, and won't come before winter")
 }
 
 // Dealing with a reeve

@@ -5,6 +5,7 @@ import extra/tui { Frame }
 import ./fixtures { Year, early_letters, kingdom_in, play, random_ride, try_to }
 import ./game { Game }
 import ./kingdom
+import ./outlook
 import ./palette
 import ./panels
 import ./player { app_after, chalking_text, render, winter_text }
@@ -123,7 +124,7 @@ fn check_winters(tour: Game) {
 }
 
 fn check_next_party(tour: Game) {
-  row = panels.guest_rows(tour).first() else return
+  row = panels.guest_rows(tour, outlook.forecast(tour)).first() else return
   sequel = play_out(tour)
   visit = sequel.visits.values().first()
   expect row.text.contains("at mark") == (visit is not none)

@@ -5,12 +5,18 @@ import ./atlas { Atlas, along }
 import ./court
 import ./game { Game }
 import ./kingdom { TownId, town_count, town_of }
-import ./outlook
+import ./outlook { Forecast }
 import ./palette
 
-pub fn draw(edit frame: Frame, tour: Game, cursor: TownId, color_support: ColorSupport) {
+pub fn draw(
+  edit frame: Frame,
+  tour: Game,
+  plan: Forecast,
+  cursor: TownId,
+  color_support: ColorSupport,
+) {
   var map = Atlas.new(tour.world.kingdom, (frame.columns, frame.rows), color_support)
-  for town in 0..town_count { draw_town(edit map, tour, town, town == cursor) }
+  for town in 0..town_count { draw_town(edit map, tour, plan, town, town == cursor) }
 
   // Each of these steps aside for whatever was drawn before it.
   draw_officer(edit map, tour)
@@ -19,9 +25,9 @@ pub fn draw(edit frame: Frame, tour: Game, cursor: TownId, color_support: ColorS
   frame.put_frame(0, 0, map.frame)
 }
 
-fn draw_town(edit map: Atlas, tour: Game, id: TownId, is_selected: Bool) {
+fn draw_town(edit map: Atlas, tour: Game, plan: Forecast, id: TownId, is_selected: Bool) {
   town = tour.world.kingdom.towns[id]
-  style = if outlook.will_go_hungry(tour, id) {
+  style = if outlook.will_go_hungry(tour, plan, id) {
     palette.bad
   } else if tour.world.is_afraid(id) {
     palette.warning

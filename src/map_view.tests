@@ -9,7 +9,7 @@ const smallest = (50, 16)
 
 fn map_of(tour: Game, size: (Int, Int) = (120, 30)) -> Frame {
   var frame = Frame.new(size)
-  draw(edit frame, tour, 17, :true_color)
+  draw(edit frame, tour, outlook.forecast(tour), 17, :true_color)
   frame
 }
 

@@ -1,4 +1,7 @@
 // What the officer can expect, going by the last counts. Villagers may have other plans.
+//
+// A forecast plays out the rest of the tour, so a caller makes one for its game and passes it on as
+// `plan`. Nothing here makes one behind the caller's back.
 import ./calendar { Time }
 import ./court { Nights, Stop }
 import ./game { Game }
@@ -11,17 +14,16 @@ import ./world { World }
 
 // Returns what a town will have left once the court has been to its chalked doors, or none if the
 // town hasn't been inspected.
-pub fn winter_store(tour: Game, town: TownId) -> Size? {
+pub fn winter_store(tour: Game, plan: Forecast, town: TownId) -> Size? {
   count = try tour.counts.get(town)
-  visits =
-    forecast(tour).legs.filter(leg => leg.stop.town() == town and leg.stop.is_before_winter())
+  visits = plan.legs.filter(leg => leg.stop.town() == town and leg.stop.is_before_winter())
   count.stored.sum() + count.hidden - visits.sum(leg => leg.barn.found)
 }
 
 // Whether a town is short for the winter already, or will be once the court has been.
-pub fn will_go_hungry(tour: Game, town: TownId) -> Bool {
+pub fn will_go_hungry(tour: Game, plan: Forecast, town: TownId) -> Bool {
   verdict.winter_shortage(tour.world, town) > 0
-    or (winter_store(tour, town) is some(store)
+    or (winter_store(tour, plan, town) is some(store)
       and store < tour.world.kingdom.towns[town].winter_need)
 }
 
@@ -70,6 +72,7 @@ pub data Forecast {
   unplaced: List<Letter>,
 }
 
+pub fn Forecast.last_leg(self) -> Leg { @legs.last() else panic("there's a mark ahead") }
 pub fn Forecast.lasts_until_winter(self) -> Bool { calendar.lasts_until_winter(@ends) }
 
 // Returns the place of the first mark that the wagons won't last to, after a banquet that's to
@@ -164,8 +167,4 @@ pub fn with_mark(tour: Game, door: Door, nights: Nights) -> Game {
   var trial = copy tour
   trial.begin(:chalk(door, nights)) catch _ { panic("the caller checks that it can be chalked") }
   trial
-}
-
-pub fn last_leg(tour: Game) -> Leg {
-  forecast(tour).legs.last() else panic("there's a mark ahead")
 }

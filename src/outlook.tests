@@ -10,9 +10,9 @@ import ./kingdom
 
 test "a chalked barn doesn't count toward the winter" {
   var tour = Game.new(high_street())
-  expect winter_store(tour, 0) is none
+  expect winter_store(tour, forecast(tour), 0) is none
   play(edit tour, [:inspect, :chalk(2, 1)])
-  expect winter_store(tour, 0) == 40
+  expect winter_store(tour, forecast(tour), 0) == 40
 }
 
 test "the forecast follows the wagons from stop to stop" {
@@ -46,8 +46,9 @@ test "the court arrives when the forecast said" {
 test "the forecast sees that word of one mark will spoil the next" {
   var tour = Game.new(high_street())
   play(edit tour, [:ride(1), :chalk(0, 2), :ride(2), :inspect, :chalk(0, 1)])
-  leg = last_leg(tour)
-  expect (leg.barn.found, leg.barn.spirited_away) == (18, 2) and winter_store(tour, 2) == 42
+  leg = forecast(tour).last_leg()
+  expect (leg.barn.found, leg.barn.spirited_away) == (18, 2)
+    and winter_store(tour, forecast(tour), 2) == 42
   wait_until(edit tour, leg.stop.arrives)
   expect tour.chronicle.any(entry => entry.event == :moved_in(leg.stop.mark, 18, 0))
 }
@@ -55,11 +56,12 @@ test "the forecast sees that word of one mark will spoil the next" {
 test "a town is expected to go hungry only for marks that the court will reach before winter" {
   var tour = Game.new(high_street())
   play(edit tour, [:inspect, :chalk(0, 4), :chalk(1, 4), :chalk(2, 4)])
-  expect will_go_hungry(tour, 0) and not will_go_hungry(tour, 1)
+  expect will_go_hungry(tour, forecast(tour), 0) and not will_go_hungry(tour, forecast(tour), 1)
 
   play(edit tour, [:ride(9), :chalk(0, 4), :chalk(1, 4), :chalk(2, 4), :ride(10), :chalk(0, 4)])
   play(edit tour, [:inspect, :chalk(1, 1), :chalk(2, 1)])
-  expect last_leg(tour).stop.arrives > calendar.winter and not will_go_hungry(tour, 10)
+  expect forecast(tour).last_leg().stop.arrives > calendar.winter
+    and not will_go_hungry(tour, forecast(tour), 10)
 }
 
 test "a town that will keep exactly its need isn't expected to go hungry" {
@@ -68,13 +70,14 @@ test "a town that will keep exactly its need isn't expected to go hungry" {
   realm.towns[0].winter_need = need
   var tour = Game.new(realm)
   play(edit tour, [:inspect, :chalk(0, 1)])
-  expect will_go_hungry(tour, 0) == is_hungry
+  expect will_go_hungry(tour, forecast(tour), 0) == is_hungry
 }
 
 test "a town that's short already is known to be, without an inspection" {
   var realm = high_street()
   realm.towns[5].winter_need = 61
-  expect will_go_hungry(Game.new(realm), 5) and not will_go_hungry(Game.new(realm), 4)
+  tour = Game.new(realm)
+  expect will_go_hungry(tour, forecast(tour), 5) and not will_go_hungry(tour, forecast(tour), 4)
 }
 
 test "a mark that the court reaches in the tour's last watch still counts against the winter" {
@@ -84,7 +87,8 @@ test "a mark that the court reaches in the tour's last watch still counts agains
   play(edit tour, [:chalk(0, 4), :chalk(1, 4), :chalk(2, 4), :ride(1)])
   play(edit tour, [:chalk(0, 4), :chalk(1, 4), :chalk(2, 4), :ride(2), :chalk(0, 2), :ride(3)])
   play(edit tour, [:inspect, :offer(:oath, 5), :chalk(0, 1)])
-  expect last_leg(tour).stop.arrives == calendar.winter and winter_store(tour, 3) == 120
+  expect forecast(tour).last_leg().stop.arrives == calendar.winter
+    and winter_store(tour, forecast(tour), 3) == 120
 }
 
 test "a mark on an empty barn isn't expected to set off a warning" {
@@ -92,7 +96,7 @@ test "a mark on an empty barn isn't expected to set off a warning" {
   realm.harvest[0] = 0
   var tour = Game.new(realm)
   play(edit tour, [:inspect, :chalk(0, 4), :ride(1), :inspect, :chalk(0, 1)])
-  expect last_leg(tour).barn.spirited_away == 0
+  expect forecast(tour).last_leg().barn.spirited_away == 0
 }
 
 test "the forecast takes a banquet off the wagons" {

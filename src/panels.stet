@@ -13,7 +13,7 @@ import ./words
 
 const sacks_per_block = 7
 
-pub fn town_notes(tour: Game, id: TownId) {
+pub fn town_notes(tour: Game, plan: Forecast, id: TownId) {
   town = tour.world.kingdom.towns[id]
   ui.styled_text([
     Run { text: town.name, style: palette.gold },
@@ -33,7 +33,7 @@ pub fn town_notes(tour: Game, id: TownId) {
     ui.label("  Not inspected yet", palette.faint)
   }
 
-  winter_rows(tour, id)
+  winter_rows(tour, plan, id)
   oath = if tour.world.sworn.has(id) { "sworn" } else { town.reeve.temper.name }
   ui.label(if tour.counts.has(id) { "Reeve {town.reeve.name}, {oath}" } else { "" }, palette.plain)
   ui.label("")
@@ -85,12 +85,11 @@ fn barn_row(tour: Game, id: TownId, door: Door) {
   )
 }
 
-pub fn winter_rows(tour: Game, id: TownId, title: Str = "Winter") {
+pub fn winter_rows(tour: Game, plan: Forecast, id: TownId, title: Str = "Winter") {
   need = tour.world.kingdom.towns[id].winter_need
   shortage = verdict.winter_shortage(tour.world, id)
-  plan = outlook.forecast(tour)
   may_forage = forager_warning.is_needed(tour, plan, :winter(id))
-  match outlook.winter_store(tour, id) {
+  match outlook.winter_store(tour, plan, id) {
     some(store) => ui.label(
       "{title}: needs {need}, keeps {store}",
       if store < need { palette.bad } else if may_forage { palette.warning } else { palette.good },
@@ -112,8 +111,7 @@ fn roads(tour: Game, id: TownId, kind: RoadKind, title: Str, style: Style) {
 }
 
 // Where the court is, and on the next row where it's going.
-pub fn court_rows(tour: Game) {
-  plan = outlook.forecast(tour)
+pub fn court_rows(tour: Game, plan: Forecast) {
   supply = if plan.lasts_until_winter() {
     Run { text: "Lodged until winter", style: palette.good }
   } else if plan.ends > tour.world.now {
@@ -156,9 +154,8 @@ pub fn court_rows(tour: Game) {
 
 // Returns a row for the next party, if one is expected, and another if a banquet will leave the
 // wagons short.
-pub fn guest_rows(tour: Game) -> List<Run> {
+pub fn guest_rows(tour: Game, plan: Forecast) -> List<Run> {
   letter = tour.world.guests.expected().first() else return []
-  plan = outlook.forecast(tour)
   (prospect, style) = next_party(tour, plan, letter)
   var rows: List<Run> = [Run { text: "  {words.banquet(letter)} {prospect}", style }]
   if plan.bare_after_banquet() is some(place) {

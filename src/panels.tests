@@ -102,7 +102,7 @@ fn check_notes(tour: Game, id: TownId) {
   expect not notes.replace("▆…", "").contains("…")
   for door, sacks in count.stored { expect notes.contains("{words.barn_names[door]} {sacks} ") }
   age = if count.at < tour.world.now { "as of day {count.at / 3 + 1} " } else { "" }
-  kept = outlook.winter_store(tour, id) else panic("it was inspected")
+  kept = outlook.winter_store(tour, outlook.forecast(tour), id) else panic("it was inspected")
   expect notes.contains(
     "hidden {count.hidden} {age}Winter: needs {town.winter_need}, keeps {kept} "
   )

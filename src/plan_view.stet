@@ -29,8 +29,7 @@ pub fn scroll(key: Key) -> Bool {
 }
 
 // The headings stay put, and the rest scrolls if all of it needs more than `room` rows.
-pub fn show(tour: Game, room: Size) {
-  plan = outlook.forecast(tour)
+pub fn show(tour: Game, plan: Forecast, room: Size) {
   (fixed, rows) = (headings(tour, plan), marks(tour, plan) + parties(plan) + sellers(tour))
   for row in fixed { ui.label(row.text, row.style) }
   ui.scroll(list_name, height: :fixed(min(rows.size, room - fixed.size)), () => {

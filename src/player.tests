@@ -6,6 +6,7 @@ import ./court { Nights }
 import ./dialogs
 import ./game { Game }
 import ./kingdom { Door, TownId }
+import ./outlook { forecast }
 import ./panels
 import ./view
 
@@ -80,10 +81,10 @@ pub fn render(part: Part) -> tui.Frame {
 
   session.render((edit provider) => with ui.View = edit provider {
     match part {
-      :box(state) => dialogs.show(state, 24)
-      :court_rows(tour) => panels.court_rows(tour)
-      :notes(tour, town) => panels.town_notes(tour, town)
-      :winter_rows(tour, town) => panels.winter_rows(tour, town)
+      :box(state) => dialogs.show(state, forecast(state.game), 24)
+      :court_rows(tour) => panels.court_rows(tour, forecast(tour))
+      :notes(tour, town) => panels.town_notes(tour, forecast(tour), town)
+      :winter_rows(tour, town) => panels.winter_rows(tour, forecast(tour), town)
     }
   })
 }

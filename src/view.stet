@@ -6,6 +6,7 @@ import ./calendar
 import ./dialogs
 import ./game { Game }
 import ./map_view
+import ./outlook { Forecast }
 import ./palette
 import ./panels
 import ./plan_view
@@ -46,8 +47,9 @@ pub fn show(edit state: App, color_support: ColorSupport) {
     } else {
       // Orders can't be taken back, so keys count only while the game can be seen.
       handle_events(edit state)
-      board(state, color_support)
-      dialogs.show(state, rows)
+      plan = outlook.forecast(state.game)
+      board(state, plan, color_support)
+      dialogs.show(state, plan, rows)
     }
   })
 }
@@ -64,21 +66,23 @@ fn handle_events(edit state: App) {
   if state.game.is_busy() and ui.every("watch", watch_time) { state.animate() }
 }
 
-fn board(state: App, color_support: ColorSupport) {
+fn board(state: App, plan: Forecast, color_support: ColorSupport) {
   ui.column(height: :fill, style: palette.plain, () => {
     header(state.seed, state.game)
     ui.row(height: :fill, () => {
-      ui.canvas((edit frame) => map_view.draw(edit frame, state.game, state.cursor, color_support))
+      ui.canvas(
+        (edit frame) => map_view.draw(edit frame, state.game, plan, state.cursor, color_support)
+      )
       ui.column(
         width: :fixed(notes_width),
         padding: (1, 0),
-        () => panels.town_notes(state.game, state.cursor),
+        () => panels.town_notes(state.game, plan, state.cursor),
       )
     })
 
     ui.column(height: :fixed(2 + news_rows), padding: (1, 0), () => {
-      panels.court_rows(state.game)
-      guest_rows = panels.guest_rows(state.game)
+      panels.court_rows(state.game, plan)
+      guest_rows = panels.guest_rows(state.game, plan)
       for row in guest_rows { ui.label(row.text, row.style) }
       if state.game.chronicle.is_empty() { ui.text(first_steps, palette.faint) }
       for entry in state.game.chronicle.last_items(news_rows - guest_rows.size) {
