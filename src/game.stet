@@ -202,7 +202,7 @@ pub fn Game.begin(edit self, order: Order) {
     :wait => @activity = :waiting
   }
 
-  @recount(@town)
+  @save_count_if_inspected(@town)
 }
 
 fn Game.lot_for_sale(self) -> Haul? {
@@ -215,7 +215,7 @@ fn Game.lot_for_sale(self) -> Haul? {
     on_sale(@world, @town) <= 0
   }
 
-  @lot_in(@town, @fresh_count(@town), mule_room - @world.grain.on_mules)
+  @lot_in(@town, @count_as_of_now(@town), mule_room - @world.grain.on_mules)
 }
 
 // A reeve sells from his fullest unchalked barn, and only what his town can do without.
@@ -332,11 +332,11 @@ pub fn Game.pass_watch(edit self) {
   match @activity.take() {
     some(:riding(road, done)) if done + 1 < road.leagues => @activity = :riding(road, done + 1)
     some(:riding(road, _)) => @town = road.to
-    some(:inspecting) => @count(@town)
+    some(:inspecting) => @save_count(@town)
     some(:arguing | :waiting) | none => {}
   }
 
-  if @activity is none { @recount(@town) }
+  if @activity is none { @save_count_if_inspected(@town) }
 }
 
 fn Game.deliver_letters(edit self) {
@@ -348,19 +348,19 @@ fn Game.deliver_letters(edit self) {
 // The court's clerks send a new count of any town that they take from.
 fn Game.record(edit self, event: Event) {
   @chronicle.push(Entry { at: @world.now, event })
-  if event is :moved_in(mark, _, _) { @recount(town_of(mark.barn)) }
+  if event is :moved_in(mark, _, _) { @save_count_if_inspected(town_of(mark.barn)) }
   if event is :saw_sight(_, _) { @crowns += sight_reward }
   if event is :banqueted(_) { @crowns += banquet_reward }
-  if event is :foraged(haul) { @recount(town_of(haul.barn)) }
+  if event is :foraged(haul) { @save_count_if_inspected(town_of(haul.barn)) }
 }
 
-fn Game.fresh_count(self, town: TownId) -> Count {
+fn Game.count_as_of_now(self, town: TownId) -> Count {
   stored = barns_of(town).map(barn => @world.grain.stored[barn])
   Count { at: @world.now, stored, hidden: @world.grain.hidden_in(town) }
 }
 
-fn Game.count(edit self, town: TownId) { @counts[town] = @fresh_count(town) }
+fn Game.save_count(edit self, town: TownId) { @counts[town] = @count_as_of_now(town) }
 
-fn Game.recount(edit self, town: TownId) {
-  if @counts.has(town) { @count(town) }
+fn Game.save_count_if_inspected(edit self, town: TownId) {
+  if @counts.has(town) { @save_count(town) }
 }

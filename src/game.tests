@@ -137,7 +137,7 @@ test "a reeve only tops up mules that are partly loaded, from his fullest barn" 
 
 // The barns and the pit of the officer's town. His count has to agree with them.
 fn barns_and_pit(game: Game) -> (List<Size>, Size) {
-  count = game.fresh_count(game.town)
+  count = game.count_as_of_now(game.town)
   expect game.counts.get(game.town) == count
   (count.stored, count.hidden)
 }
