@@ -189,7 +189,7 @@ fn App.start_chalking(edit self, door: Door) {
   @cursor = @game.town
   if not @is_allowed(:chalk(door, 1)) { return }
 
-  sacks = outlook.forecast(outlook.with_mark(@game, door, 1)).last_leg().barn.found
+  sacks = outlook.forecast(@game.with_order(:chalk(door, 1))).last_leg().barn.found
   @dialog = :chalking(door, (sacks / ration).clamp(1, court.most_nights))
 }
 

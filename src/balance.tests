@@ -23,7 +23,7 @@ fn safe_mark(tour: Game) -> Order? {
   for door in 0..barns_per_town {
     if tour.refusal(:chalk(door, 1)) is not none { continue }
     for nights in reverse 1..=most_nights {
-      trial = outlook.with_mark(tour, door, nights)
+      trial = tour.with_order(:chalk(door, nights))
       plan = outlook.forecast(trial)
       leg = plan.last_leg()
       store = outlook.winter_store(trial, plan, tour.town) else return none
@@ -70,7 +70,7 @@ type Officer = careful | greedy
 // afford a frightened reeve's oath.
 fn chalk_carefully(edit tour: Game) {
   if tour.refusal(:chalk(0, 1)) is none
-      and outlook.forecast(outlook.with_mark(tour, 0, 1)).last_leg().barn.spirited_away >= 6 {
+      and outlook.forecast(tour.with_order(:chalk(0, 1))).last_leg().barn.spirited_away >= 6 {
     try_to(edit tour, :offer(:oath, tour.asking_price(:oath)))
   }
 

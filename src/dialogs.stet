@@ -65,7 +65,7 @@ fn chronicle(tour: Game) {
 
 // Shows what a mark would lead to, by trying it on a copy of the game.
 fn chalking(tour: Game, door: Door, nights: Nights) {
-  trial = outlook.with_mark(tour, door, nights)
+  trial = tour.with_order(:chalk(door, nights))
   plan = outlook.forecast(trial)
   leg = plan.last_leg()
   title = "Chalk {words.barn_title(tour.world.kingdom, barn_at(tour.town, door))}"
@@ -208,7 +208,7 @@ fn choosing_deal(tour: Game) {
 }
 
 fn haggling(tour: Game, deal: Deal, offer: Size) {
-  trial = tour.with_deal(deal)
+  trial = tour.with_order(:offer(deal, offer))
   reeve_box(tour, [("←→", "crowns"), ("Enter", "offer"), ("Esc", "leave")], () => {
     ui.label("{request(tour, deal)}? He asks {tour.asking_price(deal)}.", palette.plain)
     ui.label("◀ Offer {words.crowns(offer)} ▶", palette.strong)

@@ -207,14 +207,20 @@ pub fn Game.begin(edit self, order: Order) {
   @save_count_if_inspected(@town)
 }
 
-// Returns the game as it would be if the reeve took an offer, which the officer has to be free to
-// make. The copy is lent his full price, so neither the purse nor his temper comes into it.
-pub fn Game.with_deal(self, deal: Deal) -> Game {
-  claim is_done(deal, @town, @world, result.world)
+// Tries an order on a copy of the game, and returns the copy. The officer has to be free to give
+// it. For an offer, the copy is lent the reeve's full price and offers that, so neither the purse
+// nor his temper comes into it.
+pub fn Game.with_order(self, order: Order) -> Game {
+  claim if order is :offer(deal, _) { is_done(deal, @town, @world, result.world) }
 
-  price = @asking_price(deal)
-  var trial = Game { ..self, crowns: @crowns + price }
-  trial.begin(:offer(deal, price)) catch _ { panic("the caller checks that it can be offered") }
+  var trial = copy self, tried = order
+  if order is :offer(deal, _) {
+    price = @asking_price(deal)
+    trial.crowns += price
+    tried = :offer(deal, price)
+  }
+
+  trial.begin(tried) catch _ { panic("the caller checks that the order can be given") }
   trial
 }
 

@@ -3,10 +3,10 @@
 // A forecast plays out the rest of the tour, so a caller makes one for its game and passes it on as
 // `plan`. Nothing here makes one behind the caller's back.
 import ./calendar { Time }
-import ./court { Nights, Stop }
+import ./court { Stop }
 import ./game { Game }
 import ./guests { Guests, Letter }
-import ./kingdom { Door, TownId, door_of, town_count }
+import ./kingdom { TownId, door_of, town_count }
 import ./news { News }
 import ./purveyance { ration, wagon_room }
 import ./verdict
@@ -160,11 +160,4 @@ fn leg_to(stop: Stop, barn: Barn, take visit: Visit?, wagons: Size) -> Leg {
     barn_shortfall: if stop.is_before_winter() { max(for_stay - barn.found, 0) } else { 0 },
     wagons_after: min(max(wagons - on_road, 0) + max(barn.found - served, 0), wagon_room),
   }
-}
-
-// Returns the game as it would be with one more mark, which the officer has to be free to make.
-pub fn with_mark(tour: Game, door: Door, nights: Nights) -> Game {
-  var trial = copy tour
-  trial.begin(:chalk(door, nights)) catch _ { panic("the caller checks that it can be chalked") }
-  trial
 }
