@@ -137,15 +137,13 @@ fn barn_to_raid(grain: Grain, realm: Kingdom, town: TownId) -> BarnId? {
 // marks or for anyone's winter, but they never find a pit.
 pub fn forage(edit grain: Grain, realm: Kingdom, town: TownId, wanted: Int) -> List<Haul> {
   claim is_foraged((old grain).stored, grain.stored, realm, town, wanted)
+
+  // That rule is about the barns alone. The other claims are about the wagons, the pits and the
+  // list of hauls.
   claim grain.on_wagons >= old grain.on_wagons + wanted
     or is_picked_clean(grain.stored, realm, town)
   claim if wanted <= 0 { grain == old grain and result.is_empty() }
   claim grain.hidden == old grain.hidden and grain.harvested == old grain.harvested
-  claim every barn in 0..barn_count {
-    grain.stored[barn] == (old grain).stored[barn]
-      or (grain.stored[barn] == 0 and is_near(realm, town, barn))
-  }
-
   claim result.is_empty() == (grain.on_wagons == old grain.on_wagons)
 
   // Each haul is a barn that had food, and is now empty. No barn is left out of the list.
@@ -199,14 +197,6 @@ pub fn move_in(edit grain: Grain, realm: Kingdom, mark: Mark) -> Supply {
   claim grain.on_wagons >= old grain.on_wagons + mark.nights * ration
     or is_picked_clean(grain.stored, realm, town_of(mark.barn))
 
-  // Any other barn is touched only if the mark fell short, and only if it's nearby.
-  claim every barn in 0..barn_count {
-    if barn != mark.barn and grain.stored[barn] != (old grain).stored[barn] {
-      (old grain).stored[mark.barn] < mark.nights * ration
-        and is_near(realm, town_of(mark.barn), barn)
-    }
-  }
-
   found = grain.strip(mark.barn)
   shortfall = max(mark.nights * ration - found, 0)
   Supply { found, shortfall, foraged: forage(edit grain, realm, town_of(mark.barn), shortfall) }
@@ -222,11 +212,6 @@ pub fn dine(edit grain: Grain, realm: Kingdom, town: TownId, is_farewell: Bool) 
   claim grain.hidden == old grain.hidden and grain.harvested == old grain.harvested
   claim is_foraged((old grain).stored, grain.stored, realm, town, 10 - old grain.on_wagons)
   claim result.eaten >= ration or is_picked_clean(grain.stored, realm, town)
-  claim every barn in 0..barn_count {
-    if grain.stored[barn] != (old grain).stored[barn] {
-      old grain.on_wagons < ration and is_near(realm, town, barn)
-    }
-  }
 
   foraged = forage(edit grain, realm, town, ration - grain.on_wagons)
   appetite = if is_farewell { max(ration, grain.on_wagons - wagon_room) } else { ration }
