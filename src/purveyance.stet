@@ -138,12 +138,18 @@ fn barn_to_raid(grain: Grain, realm: Kingdom, town: TownId) -> BarnId? {
 pub fn forage(edit grain: Grain, realm: Kingdom, town: TownId, wanted: Int) -> List<Haul> {
   claim is_foraged((old grain).stored, grain.stored, realm, town, wanted)
 
-  // That rule is about the barns alone. The other claims are about the wagons, the pits and the
-  // list of hauls.
+  // The whole rule covers the barns, but says nothing of the wagons, the pits or the hauls.
   claim grain.on_wagons >= old grain.on_wagons + wanted
     or is_picked_clean(grain.stored, realm, town)
   claim if wanted <= 0 { grain == old grain and result.is_empty() }
   claim grain.hidden == old grain.hidden and grain.harvested == old grain.harvested
+
+  // The whole rule covers this, but the proof of World.pass_watch needs it spelled out.
+  claim every barn in 0..barn_count {
+    grain.stored[barn] == (old grain).stored[barn]
+      or (grain.stored[barn] == 0 and is_near(realm, town, barn))
+  }
+
   claim result.is_empty() == (grain.on_wagons == old grain.on_wagons)
 
   // Each haul is a barn that had food, and is now empty. No barn is left out of the list.
@@ -196,6 +202,15 @@ pub fn move_in(edit grain: Grain, realm: Kingdom, mark: Mark) -> Supply {
   // The court gets enough for its stay, unless there's nothing left nearby.
   claim grain.on_wagons >= old grain.on_wagons + mark.nights * ration
     or is_picked_clean(grain.stored, realm, town_of(mark.barn))
+
+  // Any other barn is touched only if the mark fell short, and only if it's nearby. The whole rule
+  // covers this, but the proof of World.pass_watch needs it spelled out.
+  claim every barn in 0..barn_count {
+    if barn != mark.barn and grain.stored[barn] != (old grain).stored[barn] {
+      (old grain).stored[mark.barn] < mark.nights * ration
+        and is_near(realm, town_of(mark.barn), barn)
+    }
+  }
 
   found = grain.strip(mark.barn)
   shortfall = max(mark.nights * ration - found, 0)
