@@ -52,7 +52,7 @@ Ride to a town, inspect its three barns, and chalk a door that it can spare, wit
 
 **Word** of each emptied barn runs along the market roads, and the towns that hear it start hiding grain in a pit. So lead the court down a lane, where gossip doesn't go, or pay a reeve to guard your marks before the word arrives. Hidden grain still feeds its town in winter.
 
-**Reeves** can be paid to swear that your marks will stay full, to dig up the pit, to sell you grain or to bury the barns. You may offer less than a reeve asks. He'll bury in any town that word has ever reached, even one that's calm again. Chalk first, since he at once buries all that's behind every door that has no mark. A calm town slowly brings the sacks back.
+**Reeves** can be paid to swear that your marks will stay full, to dig up the pit, to sell you grain or to bury the barns. You may offer less than a reeve asks, but once he has turned you down he takes only his full price. He'll bury in any town that word has ever reached, even one that's calm again. Chalk first, since he at once buries all that's behind every door that has no mark. A calm town slowly brings the sacks back.
 
 **Guests** invite themselves in four parties, by letters that come in days 9 to 11, 13 to 15, 17 to 19 and 21 to 23. A letter reaches you wherever you are, and its party is due five days later. The party joins the first mark that the court moves into once it's due. If that door holds its banquet on top of the tally, you gain favor and crowns, and if not, the snub costs favor. So be ready to race grain to a door that you've already chalked. A banquet also eats what the wagons would have carried on. A party that hasn't joined by winter never comes, and costs nothing.
 
